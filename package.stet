@@ -5,3 +5,5 @@ limits src/main.stet
   may run nothing
 
 foreign src/timing sandboxed
+
+foreign src/old_queue sandboxed

@@ -1,0 +1,38 @@
+// Small histories that can be worked out by hand, and runs in a form that's easy to read.
+import ./history { History }
+import ./parser
+import ./run { Run }
+import ./units
+
+// Reading 10G takes 40s. A load takes 90s, an unload 60s, and a wind of up to 50G takes 6s.
+const catalog = """
+  file a1 A 0 10G
+  file a2 A 10G 10G
+  file a3 A 20G 10G
+  file a4 A 30G 10G
+  file b1 B 0 10G
+  file b2 B 10G 10G
+  file b3 B 20G 10G
+  file c1 C 0 10G
+  file c2 C 10G 10G
+  file big D 0 30G
+  """
+
+pub data Sample { drives: Int = 1, disk: Str = "1T", keep: Str = "10m", events: List<Str> }
+pub data Transcript { decisions: List<Text>, outcomes: List<Text> }
+
+pub fn Sample.text(self) -> Text {
+  "drives {@drives}\ndisk {@disk}\nkeep {@keep}\n{catalog}\n{@events.join("\n")}"
+}
+
+pub fn Sample.transcript(self, replay: fn(History) -> Run) -> Transcript {
+  (parsed, names) = parser.parse(@text())
+  Run { decisions, outcomes } = replay(parsed)
+  Transcript {
+    decisions: decisions.map(decision => decision.describe(names)),
+    outcomes: outcomes.map(outcome => {
+      researcher = names.researcher(parsed.events[outcome.ticket].researcher)
+      "{researcher} {outcome.ending.name} {units.clock(outcome.at)}"
+    }),
+  }
+}
