@@ -7,8 +7,4 @@ pub port OldQueue {
   replay(history: History) readonly -> Run
 }
 
-pub fn replay(history: History) -> Run {
-  var run = OldQueue.replay(history)
-  run.outcomes.sort_by_int(outcome => outcome.ticket)
-  run
-}
+pub fn replay(history: History) -> Run { OldQueue.replay(history).in_ticket_order() }

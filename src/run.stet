@@ -24,3 +24,9 @@ pub data Outcome { ticket: Ticket, at: Seconds, ending: Ending }
 
 // The decisions are in the order they were made. Each request has one outcome, in ticket order.
 pub data Run { decisions: List<Decision> = [], outcomes: List<Outcome> = [] }
+
+// Outcomes are recorded as they happen, so a replay ends by calling this.
+pub fn Run.in_ticket_order(take self) -> Run {
+  @outcomes.sort_by_int(outcome => outcome.ticket)
+  self
+}

@@ -1,0 +1,123 @@
+// The library that the new queue runs in. It behaves as the C module does, but chooses nothing.
+import ./drives { Drives }
+import ./history { Event, FileId, History, ResearcherId, Site }
+import ./requests { Request, Requests }
+import ./run { Decision, Outcome, Run, Ticket }
+import ./staging { StagingDisk }
+import ./units { Seconds }
+
+pub type Library {
+  pub readonly now: Seconds = 0,
+  pub readonly drives: Drives,
+  pub readonly disk: StagingDisk,
+  pub readonly requests: Requests,
+  pub readonly run: Run = Run {},
+}
+
+// Plays a history out. Whenever something has changed, `dispatch` gives the drives their work. It
+// returns a later time at which it wants to be asked again even if nothing has, or none.
+pub fn replay(history: History, dispatch: fn(edit Library) -> Seconds?) -> Run {
+  var library = Library.new(history.site), ticket = 0
+  loop {
+    while history.events.get(ticket) is some(event) and event.at == library.now {
+      library.receive(ticket, event)
+      ticket += 1
+    }
+
+    wake_at = dispatch(edit library)
+    next = earliest([wake_at, library.next_change(), history.events.get(ticket)?.at]) else break
+    library.advance(next)
+  }
+
+  if not library.requests.queue.is_empty() {
+    panic("the drives stopped with requests still queued")
+  }
+
+  library.run.in_ticket_order()
+}
+
+fn Library.new(site: Site) -> Library {
+  Library {
+    drives: Drives.new(site.drive_count),
+    disk: StagingDisk.new(site.disk_size, site.keep),
+    requests: Requests.new(),
+  }
+}
+
+pub spec fn Library.allows(self, decision: Decision) -> Bool {
+  drive = @drives.all.get(decision.drive) else return false
+  is_safe = match decision.action {
+    :mount(tape) => every other in @drives.all { other.tape != tape }
+    // **A read starts only when its file has room on disk.**
+    :read(file) => drive.tape == file.tape and @disk.used + file.size <= @disk.size
+  }
+
+  is_safe and decision.at == @now and drive.idle_at <= @now
+}
+
+// This is the only way to start a mount or a read.
+pub fn Library.start(edit self, decision: Decision) {
+  proved require @allows(decision)
+
+  match decision.action {
+    :mount(tape) => @drives.mount(decision.drive, tape, @now)
+    :read(file) => {
+      ready_at = @drives.read(decision.drive, file, @now)
+      @disk.admit(file, ready_at)
+      @requests.start_read(file.id, ready_at)
+    }
+  }
+
+  @run.decisions.push(decision)
+}
+
+fn Library.receive(edit self, ticket: Ticket, event: Event) {
+  Event { researcher, file, .. } = event
+  match event.verb {
+    :request => @accept(Request { ticket, researcher, file, asked_at: @now })
+    :cancel => @cancel(researcher, file.id)
+  }
+}
+
+fn Library.accept(edit self, request: Request) {
+  match @disk.files.get(request.file.id) {
+    none => @requests.enqueue(request)
+    some(staged) if staged.ready_at > @now => @requests.join_read(request, staged.ready_at)
+    some(_) => @run.outcomes.push(Outcome { ticket: request.ticket, at: @now, ending: :served })
+  }
+}
+
+fn Library.cancel(edit self, researcher: ResearcherId, file: FileId) {
+  // Nobody else loses a request, a read that's under way or a file on the disk.
+  claim every request in old @requests.queue {
+    request.researcher == researcher or @requests.queue.has(request)
+  }
+
+  claim every delivery in old @requests.deliveries {
+    delivery.request.researcher == researcher or @requests.deliveries.has(delivery)
+  }
+
+  claim @drives.all == old @drives.all and identical(@disk.files, old @disk.files)
+
+  canceled = @requests.cancel(researcher, file)
+  @run.outcomes += canceled.map(request => Outcome {
+    ticket: request.ticket,
+    at: @now,
+    ending: :canceled,
+  })
+}
+
+fn Library.next_change(self) -> Seconds? {
+  next_idle = @drives.all.filter(drive => not drive.is_idle(@now)).map(drive => drive.idle_at).min()
+  earliest([next_idle, @disk.next_expiry()])
+}
+
+fn Library.advance(edit self, to: Seconds) {
+  require to > @now
+
+  @now = to
+  @run.outcomes += @requests.deliver(to)
+  @disk.expire(to)
+}
+
+fn earliest(times: [Seconds?]) -> Seconds? { times.filter_map(time => time).min() }

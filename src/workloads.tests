@@ -1,0 +1,44 @@
+// Random histories. They have few tapes, files and researchers, so that requests often collide.
+import random
+import ./history { Event, File, FileId, History, ResearcherId, Site, TapeId }
+
+const gigabyte = 1_000_000_000
+
+pub fn pick(edit rng: random.Rng, choices: [Int]) -> Int { choices[rng.below(choices.size)] }
+
+// The seed also decides whether the library is quiet or swamped, and its disk roomy or tight.
+pub fn random_history(edit rng: random.Rng) -> History {
+  site = Site {
+    drive_count: 1 + rng.below(4),
+    disk_size: pick(edit rng, [100, 110, 250, 5000]) * gigabyte,
+    keep: pick(edit rng, [0, 60, 600, 7200]),
+  }
+
+  tape_count = 1 + rng.below(8)
+  var files = List<File>()
+  for id in 0..1 + rng.below(40) {
+    tape = TapeId(rng.below(tape_count))
+    size = pick(edit rng, [1, 10, 10, 50, 100]) * gigabyte
+    files.push(File { id: FileId(id), tape, offset: id * 100 * gigabyte, size })
+  }
+
+  History { site, events: random_events(edit rng, files) }
+}
+
+fn random_events(edit rng: random.Rng, files: [File]) -> List<Event> {
+  pace = pick(edit rng, [1, 30, 90, 600])
+  var events = List<Event>(), at = 0
+  for _ in 0..rng.below(80) {
+    at += rng.below(3) * pace
+    researcher = ResearcherId(rng.below(3))
+    if events.is_empty() or rng.below(4) > 0 {
+      events.push(Event { at, verb: :request, researcher, file: files[rng.below(files.size)] })
+    } else {
+      recent = events.last_items(8)
+      file = recent[rng.below(recent.size)].file
+      events.push(Event { at, verb: :cancel, researcher, file })
+    }
+  }
+
+  events
+}
