@@ -5,26 +5,118 @@ import ./history { File, FileId, History, TapeId }
 import ./library { Library }
 import ./requests { Request }
 import ./run { Decision, Run }
+import ./units { Seconds }
 
-pub fn replay(history: History) -> Run {
+// A request is overdue once it has waited `overdue_after`. For `turn` after a tape is loaded, its
+// drive may start reads that keep an overdue request from being mounted. Without that, a backlog
+// would cost a tape change for every file.
+pub data Policy { overdue_after: Seconds, turn: Seconds }
+
+pub fn replay(history: History, policy: Policy) -> Run {
   library.replay(history, (edit state) => {
-    while decide(state) is some(decision) { state.start(decision) }
-    none
+    while decide(state, policy) is some(decision) { state.start(decision) }
+    next_deadline(state, policy)
   })
 }
 
 // Returns the next job to start, or none if the drives should wait.
-fn decide(state: Library) -> Decision? {
+fn decide(state: Library, policy: Policy) -> Decision? {
   claim if result is some(decision) { state.allows(decision) }
 
+  // **Overdue requests get the next available mount, oldest first.**
+  claim every request in state.requests.queue {
+    if is_owed_mount(state, policy, request) { is_fair_to(request, state, policy, result) }
+  }
+
+  // Smaller files can't keep taking the room that the oldest overdue request needs.
+  claim if result?.action is some(:read(file)) { leaves_room_for_oldest(state, policy, file) }
+
   if not state.drives.all.any(drive => drive.is_idle(state.now)) { return none }
-  choose_read(state) else mount_for_batch(state)
+  overdue = overdue_position(state, policy)
+  if choose_read(state, policy, overdue) is some(read) { return read }
+  match overdue {
+    some(position) => mount_for_overdue(state, position)
+    none => mount_for_batch(state, policy)
+  }
 }
 
-fn choose_read(state: Library) -> Decision? {
+spec fn is_owed_mount(state: Library, policy: Policy, request: Request) -> Bool {
+  state.now - request.asked_at >= policy.overdue_after and is_shelved(state, request.file.tape)
+}
+
+spec fn is_shelved(state: Library, tape: TapeId) -> Bool {
+  every drive in state.drives.all { drive.tape != tape }
+}
+
+// Only someone who has waited at least as long gets a mount ahead of an overdue request, or keeps
+// an idle drive from it, or has a read started once their tape's turn is over.
+spec fn is_fair_to(overdue: Request, state: Library, policy: Policy, choice: Decision?) -> Bool {
+  queue = state.requests.queue
+  decision = choice else return every drive in state.drives.all {
+    drive.idle_at > state.now or any other in queue {
+      other.asked_at <= overdue.asked_at and other.file.tape == drive.tape
+    }
+  }
+
+  drive = state.drives.all.get(decision.drive) else return false
+  match decision.action {
+    :mount(tape) => any other in queue {
+      other.asked_at <= overdue.asked_at and other.file.tape == tape
+    }
+    :read(file) => state.now < drive.loaded_at + policy.turn
+      or any other in queue { other.asked_at <= overdue.asked_at and other.file == file }
+  }
+}
+
+spec fn leaves_room_for_oldest(state: Library, policy: Policy, file: File) -> Bool {
+  oldest = state.requests.queue.first() else return true
+  state.now - oldest.asked_at < policy.overdue_after
+    or file == oldest.file
+    or state.disk.used + file.size + oldest.file.size <= state.disk.size
+}
+
+fn Policy.deadline(self, request: Request) -> Seconds { request.asked_at + @overdue_after }
+
+// Finds the position in the queue of the oldest request that needs a mount.
+fn oldest_shelved(state: Library) -> Size? {
+  state.requests.queue.find_where(request => not state.drives.holds(request.file.tape))
+}
+
+fn overdue_position(state: Library, policy: Policy) -> Size? {
+  position = try oldest_shelved(state)
+  if policy.deadline(state.requests.queue[position]) <= state.now { position } else { none }
+}
+
+// A request that becomes overdue may take a drive that's waiting for room.
+fn next_deadline(state: Library, policy: Policy) -> Seconds? {
+  deadline = policy.deadline(state.requests.queue[try oldest_shelved(state)])
+  if deadline > state.now { deadline } else { none }
+}
+
+// The disk's free space, some of which is held for the oldest request once that's overdue.
+type Room { free: Int, held_for: File? }
+
+fn Room.new(state: Library, policy: Policy) -> Room {
+  held_for = match state.requests.queue.first() {
+    some(oldest) if policy.deadline(oldest) <= state.now => oldest.file
+    else => none
+  }
+
+  Room { free: state.disk.room(), held_for }
+}
+
+fn Room.open_to(self, file: File) -> Int {
+  if @held_for is some(other) and other != file { @free - other.size } else { @free }
+}
+
+fn choose_read(state: Library, policy: Policy, overdue: Size?) -> Decision? {
+  queue = state.requests.queue
+  ahead_of_overdue = queue[..overdue else queue.size]
+  room = Room.new(state, policy)
   for index, drive in state.drives.all {
     if not drive.is_idle(state.now) { continue }
-    file = next_on_tape(drive, state.requests.queue, state.disk.room()) else continue
+    has_turn = state.now < drive.loaded_at + policy.turn
+    file = next_on_tape(drive, if has_turn { queue } else { ahead_of_overdue }, room) else continue
     return Decision { at: state.now, drive: index, action: :read(file) }
   }
 
@@ -32,15 +124,28 @@ fn choose_read(state: Library) -> Decision? {
 }
 
 // The head sweeps forward over the files that fit, and then goes back to the first one.
-fn next_on_tape(drive: Drive, requests: [Request], room: Int) -> File? {
-  readable =
-    requests.filter(request => drive.tape == request.file.tape and request.file.size <= room)
+fn next_on_tape(drive: Drive, requests: [Request], room: Room) -> File? {
+  claim if result is some(file) {
+    drive.tape == file.tape
+      and file.size <= room.open_to(file)
+      and any request in requests { request.file == file }
+  }
+
+  readable = requests.filter(
+    request => drive.tape == request.file.tape and request.file.size <= room.open_to(request.file)
+  )
   readable.min_by(request => (request.file.offset < drive.head, request.file.offset))?.file
 }
 
-fn mount_for_batch(state: Library) -> Decision? {
+fn mount_for_overdue(state: Library, position: Size) -> Decision? {
+  queue = state.requests.queue
+  drive = spare_drive(state, queue) else try spare_drive(state, queue[..position])
+  Decision { at: state.now, drive, action: :mount(queue[position].file.tape) }
+}
+
+fn mount_for_batch(state: Library, policy: Policy) -> Decision? {
   drive = try spare_drive(state, state.requests.queue)
-  tape = try best_batch(state, state.disk.room())
+  tape = try best_batch(state, Room.new(state, policy))
   Decision { at: state.now, drive, action: :mount(tape) }
 }
 
@@ -48,11 +153,17 @@ fn mount_for_batch(state: Library) -> Decision? {
 // that has been idle longest, which is an empty one if there is any.
 fn spare_drive(state: Library, requests: [Request]) -> Size? {
   claim if result is some(index) { is_spare(state, index, requests) }
+  claim if result is none {
+    every index in 0..state.drives.all.size { not is_spare(state, index, requests) }
+  }
 
   all = state.drives.all
   var spare: Size? = none
   for index, drive in all {
     invariant if spare is some(best) { is_spare(state, best, requests) }
+    invariant if spare is none {
+      every seen in 0..index { not is_spare(state, seen, requests) }
+    }
 
     if not drive.is_idle(state.now) or is_needed(drive, requests) { continue }
     if spare is some(best) and all[best].idle_at <= drive.idle_at { continue }
@@ -71,15 +182,11 @@ fn is_needed(drive: Drive, requests: [Request]) -> Bool {
   requests.any(request => drive.tape == request.file.tape)
 }
 
-spec fn is_shelved(state: Library, tape: TapeId) -> Bool {
-  every drive in state.drives.all { drive.tape != tape }
-}
-
 // What one tape could deliver into the room that the disk has now.
 type Batch { bytes: Int = 0, request_count: Int = 0 }
 
 // Finds the shelved tape that would serve the most requests. A tie goes to the longest wait.
-fn best_batch(state: Library, room: Int) -> TapeId? {
+fn best_batch(state: Library, room: Room) -> TapeId? {
   claim if result is some(tape) { is_shelved(state, tape) }
 
   var batches = Map<TapeId, Batch>(), counted = Set<FileId>()
@@ -87,10 +194,10 @@ fn best_batch(state: Library, room: Int) -> TapeId? {
     invariant every tape, _ in batches { is_shelved(state, tape) }
 
     file = request.file
-    if file.size > room or state.drives.holds(file.tape) { continue }
+    if file.size > room.open_to(file) or state.drives.holds(file.tape) { continue }
     edit batch = batches.get_or_insert(file.tape, Batch {})
     if not counted.has(file.id) {
-      if file.size > room - batch.bytes { continue }
+      if file.size > room.open_to(file) - batch.bytes { continue }
       counted.add(file.id)
       batch.bytes += file.size
     }

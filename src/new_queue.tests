@@ -1,6 +1,10 @@
 import ./samples { Sample, Transcript }
+import ./units { Period }
 
-fn play(sample: Sample) -> Transcript { sample.transcript(replay) }
+fn play(sample: Sample, overdue: Period = 4h, turn: Period = 30m) -> Transcript {
+  policy = Policy { overdue_after: overdue.seconds(), turn: turn.seconds() }
+  sample.transcript(parsed => replay(parsed, policy))
+}
 
 // The tapes mounted and the files read, in order.
 fn order(played: Transcript) -> Text {
@@ -66,4 +70,93 @@ test "empty drives are filled first, and then the one that has been idle longest
 test "a file that everyone has canceled isn't fetched" {
   events: List<Str> = ["0:00 request ann a1", "0:00 request bo b1", "0:01 cancel bo b1"]
   expect order(play(Sample { events })) == "A a1"
+}
+
+test "overdue requests are mounted oldest first, ahead of a larger batch" {
+  sample = Sample {
+    events: [
+      "0:00 request ann a1",
+      "0:00:10 request bo c1",
+      "0:00:10 request cy big",
+      "0:01 request di b1",
+      "0:01 request di b2",
+    ],
+  }
+
+  // The drive comes free at 0:02:10, when Bo and Cy have waited exactly two minutes.
+  expect order(play(sample, overdue: 120s)) == "A a1 C c1 D big B b1 b2"
+  expect order(play(sample, overdue: 121s)) == "A a1 B b1 b2 C c1 D big"
+}
+
+test "a batch gives way to an overdue request when its turn is over" {
+  sample = Sample {
+    events: [
+      "0:00 request bo b1",
+      "0:00 request ann a1",
+      "0:00 request ann a2",
+      "0:00 request ann a3",
+    ],
+  }
+
+  // The third read would start 80 seconds after the tape was loaded.
+  expect order(play(sample, overdue: 1m, turn: 81s)) == "A a1 a2 a3 B b1"
+  expect order(play(sample, overdue: 1m, turn: 80s)) == "A a1 a2 B b1 A a3"
+}
+
+test "after its turn, a tape still serves those who asked before the overdue request" {
+  sample = Sample {
+    events: [
+      "0:00 request ann a3",
+      "0:00 request ann a1",
+      "0:01 request bo b1",
+      "0:01 request cy a2",
+    ],
+  }
+
+  expect order(play(sample, overdue: 0s, turn: 0s)) == "A a1 a3 B b1 A a2"
+}
+
+test "a drive that's waiting for room is given up the moment an older request is overdue" {
+  sample = Sample {
+    disk: "20G",
+    events: [
+      "0:00 request bo b1",
+      "0:00 request ann a1",
+      "0:00 request ann a2",
+      "0:00 request ann a3",
+    ],
+  }
+
+  expect play(sample, overdue: 5m).decisions[3] == "0:05:00 drive 1 mounts B"
+}
+
+test "small files stop taking the disk's room once a large one is overdue" {
+  sample = Sample {
+    drives: 2,
+    disk: "30G",
+    events: [
+      "0:00 request ann a1",
+      "0:02 request bo big",
+      "0:08 request ann a2",
+      "0:16 request ann a3",
+      "0:24 request ann a4",
+    ],
+  }
+
+  expect order(play(sample)) == "A a1 a2 a3 a4 D big"
+  expect order(play(sample, overdue: 10m)) == "A a1 a2 D big a3 a4"
+}
+
+test "a shared request is only as old as those who still want it" {
+  var events: List<Str> = [
+    "0:00 request ann a1",
+    "0:00:10 request bo b1",
+    "0:00:20 request cy c1",
+    "0:00:30 request di b1",
+  ]
+  expect order(play(Sample { events }, overdue: 1m)) == "A a1 B b1 C c1"
+
+  events.push("0:01 cancel bo b1")
+  played = play(Sample { events }, overdue: 1m)
+  expect order(played) == "A a1 C c1 B b1" and played.outcomes[3] == "di served 0:08:42"
 }
