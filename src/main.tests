@@ -1,0 +1,99 @@
+// These run the real main, and the real C code, on a simulated machine.
+import server/scenarios { CommandResult, run_command, write_file }
+import ./samples { Sample }
+
+fn with_tool(scene: fn()) { scenarios.run(main, autostart: false, scene) }
+
+// The old queue serves the first two at 0:02:10 and 0:05:26, and Ann gives up on her second file.
+// The new one serves Ann at 0:02:10 and 0:02:50, and Zoe at 0:06:06.
+fn interleaved() -> Text {
+  events: List<Str> = [
+    "0:00 cancel max a1",
+    "0:00 request ann a1",
+    "0:00:20 request zoe b1",
+    "0:00:31 request ann a2",
+    "0:06 cancel ann a2",
+  ]
+
+  Sample { events }.text()
+}
+
+const interleaved_report = """
+  The queues first differ at decision 3:
+    old  0:02:10 drive 1 mounts B
+    new  0:02:10 drive 1 reads a2
+
+                         Old      New
+  Tape changes             3        2
+  Requests served          2        3
+  Requests canceled        1        0
+  Mean wait          0:04:15  0:03:25
+  Longest wait       0:05:29  0:05:46
+
+                            Old      New  Old mean  New mean      Old      New
+  Researcher  Requests  cancels  cancels      wait      wait  longest  longest
+  ann                2        1        0   0:03:50   0:02:15  0:05:29  0:02:19
+  max                0        0        0         -         -        -        -
+  zoe                1        0        0   0:05:06   0:05:46  0:05:06  0:05:46
+
+  """
+
+test "a history in a file or on standard input is compared" with scenarios {
+  with_tool(() => {
+    write_file("history", interleaved())
+    expect run_command("history") == CommandResult { stdout: interleaved_report }
+    expect run_command("-", input: interleaved()) == CommandResult { stdout: interleaved_report }
+  })
+}
+
+test "with no patience and no turn, the new queue chooses as the old one does" with scenarios {
+  with_tool(() => {
+    strict = run_command("--overdue 0s --turn 0s -", input: interleaved())
+    expect strict.stdout.starts_with("The two queues made the same decisions.\n\n")
+    expect run_command("--overdue 0s -", input: interleaved()).stdout == interleaved_report
+    expect run_command("--turn 0s -", input: interleaved()).stdout == interleaved_report
+    expect run_command("--overdue 110s --turn 40s -", input: interleaved()) == strict
+  })
+}
+
+test "a queue may have run out of decisions where the two differ" with scenarios {
+  // Only the new queue reads Cy's file while Bo's is waiting for room.
+  events: List<Str> = [
+    "0:00 request ann a1",
+    "0:00 request bo big",
+    "0:00 request cy a2",
+    "0:05 cancel bo big",
+    "0:05 cancel cy a2",
+  ]
+
+  with_tool(() => {
+    compared = run_command("-", input: Sample { disk: "30G", events }.text())
+    expect compared.stdout.contains(
+      "old  has nothing more to do\n  new  0:02:10 drive 1 reads a2\n"
+    )
+  })
+}
+
+test "a library with no files has an empty report" with scenarios {
+  with_tool(() => {
+    compared = run_command("-", input: "drives 1\ndisk 1G\nkeep 0s")
+    expect compared.exit_code == 0 and compared.stdout.contains("Tape changes         0    0\n")
+  })
+}
+
+test "a bad history exits with 1, and a bad command line with 2" with scenarios {
+  with_tool(() => {
+    expect run_command("-", input: "drives 1\ndrives 2") == CommandResult {
+      exit_code: 1,
+      stderr: "which-tape: line 2: this setting was already given\n",
+    }
+
+    write_file("binary", [0xff])
+    expect run_command("binary")
+      == CommandResult { exit_code: 1, stderr: "which-tape: the history isn't UTF-8 text\n" }
+    expect run_command("lost")
+      == CommandResult { exit_code: 2, stderr: "which-tape: \"lost\": no such file or folder\n" }
+    refused = run_command("--turn 1500ms -", input: interleaved())
+    expect refused.exit_code == 2 and refused.stderr.contains("whole seconds")
+  })
+}
