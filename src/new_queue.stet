@@ -109,15 +109,25 @@ fn Room.open_to(self, file: File) -> Int {
   if @held_for is some(other) and other != file { @free - other.size } else { @free }
 }
 
+// During its turn, a tape is simply read in order. After that its overdue requests go first, and
+// none is read that came after an overdue request that needs a mount.
 fn choose_read(state: Library, policy: Policy, overdue: Size?) -> Decision? {
   queue = state.requests.queue
   ahead_of_overdue = queue[..overdue else queue.size]
+  urgent_count = ahead_of_overdue.partition_point(request => policy.deadline(request) <= state.now)
+  urgent = ahead_of_overdue[..urgent_count]
   room = Room.new(state, policy)
   for index, drive in state.drives.all {
     if not drive.is_idle(state.now) { continue }
-    has_turn = state.now < drive.loaded_at + policy.turn
-    file = next_on_tape(drive, if has_turn { queue } else { ahead_of_overdue }, room) else continue
-    return Decision { at: state.now, drive: index, action: :read(file) }
+    next = if state.now < drive.loaded_at + policy.turn {
+      next_on_tape(drive, queue, room)
+    } else {
+      next_on_tape(drive, urgent, room) else next_on_tape(drive, ahead_of_overdue, room)
+    }
+
+    if next is some(file) {
+      return Decision { at: state.now, drive: index, action: :read(file) }
+    }
   }
 
   none

@@ -160,3 +160,10 @@ test "a shared request is only as old as those who still want it" {
   played = play(Sample { events }, overdue: 1m)
   expect order(played) == "A a1 C c1 B b1" and played.outcomes[3] == "di served 0:08:42"
 }
+
+test "after its turn, a tape's overdue request doesn't wait for the rest of the sweep" {
+  sample = Sample { events: ["0:00 request bo a4", "0:01 request ann a1", "0:01 request ann a2"] }
+
+  expect order(play(sample, overdue: 2m)) == "A a1 a2 a4"
+  expect order(play(sample, overdue: 2m, turn: 40s)) == "A a1 a4 a2"
+}
