@@ -14,3 +14,22 @@
 4. Canceling my request never cancels anyone else's request for the same file.
 5. If I don't cancel, I get my file.
 6. Both queues face the same library and the same timing, so any difference comes from their choices.
+
+## Other rules
+- A file takes up disk room from the start of its read until `keep` after the end. Asking for it in
+  that time doesn't extend its stay. A request joins a read under way, or is served at once if it's over.
+- Each request line counts as a request. A cancel withdraws all of that researcher's waiting requests
+  for the file, and does nothing if there are none, since one queue may already have served them.
+- A mount or a read that has started is finished, even if everyone cancels.
+- When the first to ask for a shared file cancels, the others keep their own places, and don't inherit that one.
+- A wait runs until the file is on disk or the request is canceled. Means are rounded to the second.
+- Within one second, reads finish, then files expire, then the history's lines apply, and then the
+  drives get work.
+- Drives start empty, and a tape stays in until its drive is needed. Every mount is a tape change.
+- Two decisions differ if their time, drive or job does.
+- The old queue passes over a request whose tape is busy, but lets nothing overtake one that's waiting
+  for disk room.
+- In the new queue, a drive that's waiting for room keeps its tape, unless an older request is overdue.
+  An overdue request's tape is mounted even if its file has no room yet.
+- A history is refused if files overlap on a tape, a file is empty, or a requested one is larger than
+  the disk. Sizes go up to 1000P and times to a million hours, so that the C code can't overflow.
