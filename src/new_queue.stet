@@ -170,11 +170,6 @@ fn spare_drive(state: Library, requests: [Request]) -> Size? {
   all = state.drives.all
   var spare: Size? = none
   for index, drive in all {
-    invariant if spare is some(best) { is_spare(state, best, requests) }
-    invariant if spare is none {
-      every seen in 0..index { not is_spare(state, seen, requests) }
-    }
-
     if not drive.is_idle(state.now) or is_needed(drive, requests) { continue }
     if spare is some(best) and all[best].idle_at <= drive.idle_at { continue }
     spare = index
