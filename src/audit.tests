@@ -1,57 +1,37 @@
-// Checks the rules in NOTES.md against a finished run. It works everything out slowly from the
-// history and the decisions, and shares only the timing model with the code that it checks.
+// Checks the rules in NOTES.md against a finished run. It shares only the timing model with the
+// code that it checks.
 import random
-import ./history { Event, File, History, TapeId }
+import ./choices { Backlog }
+import ./history { Event, History }
 import ./new_queue { Policy }
 import ./old_queue
-import ./run { Outcome, Run }
-import ./timing { Timing }
+import ./run { Decision, Outcome, Run }
+import ./scenes { Read, Scene }
 import ./workloads { pick, random_history }
 
-type Read { file: File, ends_at: Int }
+// The old queue has no policy.
+fn audit(history: History, run: Run, policy: Policy?) {
+  last = scenes.walk(history, run, policy, (scene, choice) => {
+    if choice is some(decision) { expect_safe(scene, decision) }
+    if policy is some(limits) { Backlog(scene, limits).expect_right(choice) }
+  })
 
-fn audit(history: History, run: Run, overdue_after: Int?) {
-  site = history.site
-  var tapes = Map<Int, TapeId>(), reads = List<Read>()
-  var heads = List.filled(site.drive_count, 0), busy_until = List.filled(site.drive_count, 0)
-  for decision in run.decisions {
-    (at, drive) = (decision.at, decision.drive)
-    waiting = waiting_at(history, run, at)
-    expect busy_until[drive] <= at
-    match decision.action {
-      :mount(tape) => {
-        expect not tapes.values().has(tape)
-        shelved = waiting.filter(request => not tapes.values().has(request.file.tape))
-        expect shelved.any(request => request.file.tape == tape)
-        if overdue_after is some(limit) and at - shelved[0].at >= limit {
-          expect tape == shelved[0].file.tape
-        }
-
-        unload_time = if tapes.has(drive) { Timing.unload_time(heads[drive]) } else { 0 }
-        busy_until[drive] = at + unload_time + Timing.load_time()
-        tapes[drive] = tape
-        heads[drive] = 0
-      }
-      :read(file) => {
-        expect tapes.get(drive) == file.tape and waiting.any(request => request.file == file)
-        on_disk = reads.filter(other => at < other.ends_at + site.keep).map(other => other.file)
-        expect not on_disk.has(file)
-        expect on_disk.sum(other => other.size) + file.size <= site.disk_size
-
-        busy_until[drive] = at + Timing.read_time(heads[drive], file.offset, file.size)
-        heads[drive] = file.offset + file.size
-        reads.push(Read { file, ends_at: busy_until[drive] })
-      }
-    }
-  }
-
-  expect run.outcomes == expected_outcomes(history, reads)
+  expect run.outcomes == expected_outcomes(history, last.reads)
 }
 
-// Oldest first.
-fn waiting_at(history: History, run: Run, at: Int) -> List<Event> {
-  unfinished = run.outcomes.filter(outcome => at < outcome.at)
-  unfinished.map(outcome => history.events[outcome.ticket]).filter(request => request.at <= at)
+fn expect_safe(scene: Scene, decision: Decision) {
+  drive = scene.drives[decision.drive]
+  expect drive.busy_until <= scene.now
+  match decision.action {
+    :mount(tape) => {
+      expect scene.is_shelved(tape) and scene.waiting.any(request => request.file.tape == tape)
+    }
+    :read(file) => {
+      expect drive.tape == file.tape and scene.waiting.any(request => request.file == file)
+      expect not scene.on_disk().has(file)
+      expect file.size <= scene.free_room()
+    }
+  }
 }
 
 // A request ends as soon as its file is on the disk, unless its own researcher cancels it first.
@@ -89,5 +69,5 @@ test "the new queue keeps every rule" {
     turn: pick(edit rng, [0, 120, 1800]),
   }
 
-  audit(sample, new_queue.replay(sample, policy), policy.overdue_after)
+  audit(sample, new_queue.replay(sample, policy), policy)
 }
