@@ -29,6 +29,11 @@
 - Two decisions differ if their time, drive or job does.
 - The old queue passes over a request whose tape is busy, but lets nothing overtake one that's waiting
   for disk room.
+- The new queue sizes a tape's batch by taking its files in the order they were asked for, and skipping
+  those that no longer fit on the disk. Of equal batches, the one with the oldest request goes first.
+- It sweeps forward from the head, and then goes back to the first file. After a tape's turn, its
+  overdue requests are read before its others.
+- It unloads a tape that nobody needs before one that somebody does, and then the one idle longest.
 - In the new queue, a drive that's waiting for room keeps its tape, unless an older request is overdue.
   An overdue request's tape is mounted even if its file has no room yet.
 - A history is refused if files overlap on a tape, a file is empty, or a requested one is larger than

@@ -61,13 +61,21 @@ test "the old queue keeps every rule but the one on overdue requests" {
   audit(sample, old_queue.replay(sample), none)
 }
 
+fn audit_new_queue(sample: History, policy: Policy) {
+  audit(sample, new_queue.replay(sample, policy), policy)
+}
+
 test "the new queue keeps every rule" {
   var rng = random.new(each(0..1000))
   sample = random_history(edit rng)
-  policy = Policy {
+  audit_new_queue(sample, Policy {
     overdue_after: pick(edit rng, [0, 300, 1800, 14_400]),
     turn: pick(edit rng, [0, 120, 1800]),
-  }
+  })
+}
 
-  audit(sample, new_queue.replay(sample, policy), policy)
+// Here `stet test --for` tries new histories, and a deadline can fall between the other events.
+test "the new queue keeps every rule under any policy" (seed: u32, overdue_after: u16, turn: u16) {
+  var rng = random.new(seed)
+  audit_new_queue(random_history(edit rng), Policy { overdue_after, turn })
 }

@@ -1,5 +1,5 @@
 // What the new queue has to do in a scene, restated from README.md and NOTES.md for the audit.
-import ./history { Event, File }
+import ./history { Event, File, TapeId }
 import ./new_queue { Policy }
 import ./run { Decision }
 import ./scenes { Drive, Scene }
@@ -15,14 +15,63 @@ pub fn Backlog.new(scene: Scene, policy: Policy) -> Backlog {
 
 pub fn Backlog.expect_right(self, choice: Decision?) {
   decision = choice else return @expect_nothing_to_do()
-  drive = @scene.drives[decision.drive]
   match decision.action {
     :mount(tape) => {
-      expect @is_available(drive)
-      if @owed_mount() is some(position) { expect tape == @queue[position].file.tape }
+      @expect_right_drive(decision.drive)
+      @expect_right_tape(tape)
     }
-    :read(file) => expect @readable(drive).any(request => request.file == file)
+    :read(file) => expect file == @next_in_sweep(@scene.drives[decision.drive])
   }
+}
+
+// A tape that nobody needs is unloaded before one that somebody does. Then it's the drive that has
+// been idle longest, and the first of those.
+fn Backlog.expect_right_drive(self, chosen: Size) {
+  expect @is_available(@scene.drives[chosen])
+  for index, drive in @scene.drives {
+    if @is_available(drive) { expect @unloading_rank(chosen) <= @unloading_rank(index) }
+  }
+}
+
+fn Backlog.unloading_rank(self, index: Size) -> (Bool, Int, Int) {
+  drive = @scene.drives[index]
+  (@queue.any(request => drive.tape == request.file.tape), drive.busy_until, index)
+}
+
+fn Backlog.expect_right_tape(self, tape: TapeId) {
+  if @owed_mount() is some(position) {
+    expect tape == @queue[position].file.tape
+    return
+  }
+
+  // Of the largest batches, it's the one that has the oldest request.
+  wanted = @queue.filter(request => @scene.is_shelved(request.file.tape) and @fits(request.file))
+  tapes = wanted.map(request => request.file.tape)
+  largest = tapes.map(other => @batch_size(other)).max()
+  expect tape == tapes.first_where(other => @batch_size(other) == largest)
+}
+
+// A batch takes a tape's files in the order they were asked for, and skips those that don't fit.
+fn Backlog.batch_size(self, tape: TapeId) -> Int {
+  var taken = List<File>()
+  for Event { file, .. } in @queue {
+    if file.tape == tape and taken.sum(other => other.size) + file.size <= @room_for(file) {
+      taken.push_unique(file)
+    }
+  }
+
+  @queue.count(request => taken.has(request.file))
+}
+
+// After a tape's turn, its overdue requests have a sweep of their own.
+fn Backlog.next_in_sweep(self, drive: Drive) -> File? {
+  var requests = @readable(drive)
+  if not @is_in_turn(drive) and requests.any(request => @is_overdue(request)) {
+    requests.retain(request => @is_overdue(request))
+  }
+
+  files = requests.map(request => request.file).sorted_by(file => file.offset)
+  files.first_where(file => file.offset >= drive.head) else files.first()
 }
 
 // A drive is only left idle if it has nothing to read, and can't be given a tape that's wanted.
