@@ -16,6 +16,13 @@ pub type Drives { pub readonly all: List<Drive> }
     }
   }
 
+  // Only a mount changes a drive's tape, or when it was loaded, so nothing else renews a turn.
+  claim every method except [mount] {
+    @all.size == old @all.size and every i, drive in old @all {
+      @all[i].tape == drive.tape and @all[i].loaded_at == drive.loaded_at
+    }
+  }
+
 pub fn Drives.new(count: Size) -> Drives { Drives { all: List.filled(count, Drive {}) } }
 
 pub fn Drives.holds(self, tape: TapeId) -> Bool {
@@ -27,6 +34,19 @@ pub fn Drives.holds(self, tape: TapeId) -> Bool {
 // Unloads the drive's tape, if it has one, and loads the new one.
 pub fn Drives.mount(edit self, index: Size, tape: TapeId, now: Seconds) {
   proved require index < @all.size and @all[index].is_idle(now) and not @holds(tape)
+  claim @all == (old @all).with_item_at(index, @all[index]) and @all[index].tape == tape
+
+  // The tape's turn begins when the C module says that it has been loaded.
+  claim @all[index].loaded_at == @all[index].idle_at
+  claim any Timing.load_time() returned load {
+    if (old @all)[index].tape is none {
+      @all[index].loaded_at == now + load
+    } else {
+      any Timing.unload_time(head) returned unload {
+        head == (old @all)[index].head and @all[index].loaded_at == now + unload + load
+      }
+    }
+  }
 
   drive = @all[index]
   unload_time = if drive.tape is none { 0 } else { Timing.unload_time(drive.head) }
@@ -37,6 +57,13 @@ pub fn Drives.mount(edit self, index: Size, tape: TapeId, now: Seconds) {
 // Returns when the read will end.
 pub fn Drives.read(edit self, index: Size, file: File, now: Seconds) -> Seconds {
   proved require index < @all.size and @all[index].is_idle(now) and @all[index].tape == file.tape
+  claim @all == (old @all).with_item_at(index, @all[index]) and @all[index].idle_at == result
+  claim any Timing.read_time(head, offset, size) returned time {
+    head == (old @all)[index].head
+      and offset == file.offset
+      and size == file.size
+      and result == now + time
+  }
 
   drive = @all[index]
   idle_at = now + Timing.read_time(drive.head, file.offset, file.size)

@@ -13,6 +13,7 @@ pub type Library {
   pub readonly requests: Requests,
   pub readonly run: Run = Run {},
 }
+  claim every method except [start] { @drives.all == old @drives.all }
 
 // Plays a history out. Whenever something has changed, `dispatch` gives the drives their work. It
 // returns a later time at which it wants to be asked again even if nothing has, or none.
@@ -58,6 +59,17 @@ pub spec fn Library.allows(self, decision: Decision) -> Bool {
 // This is the only way to start a mount or a read.
 pub fn Library.start(edit self, decision: Decision) {
   proved require @allows(decision)
+
+  // A tape's turn is only begun by its mount.
+  claim @drives.all.size == old @drives.all.size
+  claim every index, drive in old @drives.all {
+    @drives.all[index].loaded_at
+      == if index == decision.drive and decision.action is :mount(_) {
+        @drives.all[index].idle_at
+      } else {
+        drive.loaded_at
+      }
+  }
 
   match decision.action {
     :mount(tape) => @drives.mount(decision.drive, tape, @now)
