@@ -58,6 +58,7 @@ pub fn Drives.mount(edit self, index: Size, tape: TapeId, now: Seconds) {
 pub fn Drives.read(edit self, index: Size, file: File, now: Seconds) -> Seconds {
   proved require index < @all.size and @all[index].is_idle(now) and @all[index].tape == file.tape
   claim @all == (old @all).with_item_at(index, @all[index]) and @all[index].idle_at == result
+  claim result > now
   claim any Timing.read_time(head, offset, size) returned time {
     head == (old @all)[index].head
       and offset == file.offset

@@ -3,7 +3,7 @@ import ./drives { Drives }
 import ./history { Event, FileId, History, ResearcherId, Site }
 import ./requests { Request, Requests }
 import ./run { Decision, Outcome, Run, Ticket }
-import ./staging { StagingDisk }
+import ./staging { StagedFile, StagingDisk }
 import ./units { Seconds }
 
 pub type Library {
@@ -14,6 +14,16 @@ pub type Library {
   pub readonly run: Run = Run {},
 }
   claim every method except [start] { @drives.all == old @drives.all }
+
+  // **No file loses its room during its read,** or before it has been kept long enough.
+  claim every method {
+    every id, staged in old @disk.files {
+      if @now < staged.ready_at + old @disk.keep { @disk.files.get(id) == staged }
+    }
+  }
+
+  // Nor does it keep that room any longer.
+  claim every _, staged in @disk.files { @now < staged.ready_at + @disk.keep }
 
 // Plays a history out. Whenever something has changed, `dispatch` gives the drives their work. It
 // returns a later time at which it wants to be asked again even if nothing has, or none.
@@ -59,6 +69,12 @@ pub spec fn Library.allows(self, decision: Decision) -> Bool {
 // This is the only way to start a mount or a read.
 pub fn Library.start(edit self, decision: Decision) {
   proved require @allows(decision)
+
+  // The file takes its room at once, and is ready when the drive is done.
+  claim if decision.action is :read(file) {
+    @disk.files.get(file.id)
+      == StagedFile { size: file.size, ready_at: @drives.all[decision.drive].idle_at }
+  }
 
   // A tape's turn is only begun by its mount.
   claim @drives.all.size == old @drives.all.size
