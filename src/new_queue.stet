@@ -5,7 +5,7 @@ import ./history { File, FileId, History, TapeId }
 import ./library { Library }
 import ./requests { Request }
 import ./run { Decision, Run }
-import ./units { Seconds }
+import ./units { ByteCount, Seconds }
 
 // A request is overdue once it has waited `overdue_after`. For `turn` after a tape is loaded, its
 // drive may start reads that keep an overdue request from being mounted. Without that, a backlog
@@ -25,11 +25,18 @@ fn decide(state: Library, policy: Policy) -> Decision? {
 
   // **Overdue requests get the next available mount, oldest first.**
   claim every request in state.requests.queue {
-    if is_owed_mount(state, policy, request) { is_fair_to(request, state, policy, result) }
+    if is_owed_mount(state, policy, request, state.now) {
+      is_fair_to(request, state, policy, result)
+    }
   }
 
   // Smaller files can't keep taking the room that the oldest overdue request needs.
-  claim if result?.action is some(:read(file)) { leaves_room_for_oldest(state, policy, file) }
+  claim if result?.action is some(:read(file)) {
+    leaves_room_for_oldest(state, policy, file, state.now)
+  }
+
+  // **A drive is only left idle if there's no work that it may do.**
+  claim if result is none { has_no_work(state, policy, state.now) }
 
   if not state.drives.all.any(drive => drive.is_idle(state.now)) { return none }
   overdue = overdue_position(state, policy)
@@ -40,8 +47,8 @@ fn decide(state: Library, policy: Policy) -> Decision? {
   }
 }
 
-spec fn is_owed_mount(state: Library, policy: Policy, request: Request) -> Bool {
-  state.now - request.asked_at >= policy.overdue_after and is_shelved(state, request.file.tape)
+spec fn is_owed_mount(state: Library, policy: Policy, request: Request, at: Int) -> Bool {
+  at - request.asked_at >= policy.overdue_after and is_shelved(state, request.file.tape)
 }
 
 spec fn is_shelved(state: Library, tape: TapeId) -> Bool {
@@ -68,11 +75,59 @@ spec fn is_fair_to(overdue: Request, state: Library, policy: Policy, choice: Dec
   }
 }
 
-spec fn leaves_room_for_oldest(state: Library, policy: Policy, file: File) -> Bool {
+spec fn leaves_room_for_oldest(state: Library, policy: Policy, file: File, at: Int) -> Bool {
   oldest = state.requests.queue.first() else return true
-  state.now - oldest.asked_at < policy.overdue_after
+  at - oldest.asked_at < policy.overdue_after
     or file == oldest.file
     or state.disk.used + file.size + oldest.file.size <= state.disk.size
+}
+
+// This takes a time of its own, so that it can be asked of the seconds that a replay skips.
+spec fn has_no_work(state: Library, policy: Policy, at: Int) -> Bool {
+  every drive in state.drives.all {
+    has_nothing_to_read(state, policy, drive, at) and has_nothing_to_mount(state, policy, drive, at)
+  }
+}
+
+spec fn has_nothing_to_read(state: Library, policy: Policy, drive: Drive, at: Int) -> Bool {
+  drive.idle_at > at or every position in 0..state.requests.queue.size {
+    not may_read(state, policy, drive, position, at)
+  }
+}
+
+spec fn has_nothing_to_mount(state: Library, policy: Policy, drive: Drive, at: Int) -> Bool {
+  drive.idle_at > at or every position in 0..state.requests.queue.size {
+    not may_mount(state, policy, drive, position, at)
+  }
+}
+
+// A file that has room may be read, unless the tape's turn is over and an earlier request is owed
+// a mount.
+spec fn may_read(state: Library, policy: Policy, drive: Drive, position: Int, at: Int) -> Bool {
+  queue = state.requests.queue
+  request = queue.get(position) else return false
+  drive.tape == request.file.tape
+    and has_room(state, policy, request.file, at)
+    and (at < drive.loaded_at + policy.turn
+      or every earlier in 0..position { not is_owed_mount(state, policy, queue[earlier], at) })
+}
+
+// An overdue request may take any drive whose tape no earlier request needs. Another needs room
+// for its file, and a drive whose tape nobody needs.
+spec fn may_mount(state: Library, policy: Policy, drive: Drive, position: Int, at: Int) -> Bool {
+  queue = state.requests.queue
+  request = queue.get(position) else return false
+  if is_owed_mount(state, policy, request, at) {
+    every earlier in 0..position { drive.tape != queue[earlier].file.tape }
+  } else {
+    is_shelved(state, request.file.tape)
+      and has_room(state, policy, request.file, at)
+      and every other in queue { drive.tape != other.file.tape }
+  }
+}
+
+spec fn has_room(state: Library, policy: Policy, file: File, at: Int) -> Bool {
+  state.disk.used + file.size <= state.disk.size and leaves_room_for_oldest(state, policy, file, at)
 }
 
 fn Policy.deadline(self, request: Request) -> Seconds { request.asked_at + @overdue_after }
@@ -83,6 +138,9 @@ fn oldest_shelved(state: Library) -> Size? {
 }
 
 fn overdue_position(state: Library, policy: Policy) -> Size? {
+  claim result
+    == state.requests.queue.find_where(request => is_owed_mount(state, policy, request, state.now))
+
   position = try oldest_shelved(state)
   if policy.deadline(state.requests.queue[position]) <= state.now { position } else { none }
 }
@@ -94,9 +152,13 @@ fn next_deadline(state: Library, policy: Policy) -> Seconds? {
 }
 
 // The disk's free space, some of which is held for the oldest request once that's overdue.
-type Room { free: Int, held_for: File? }
+type Room { free: ByteCount, held_for: File? }
 
 fn Room.new(state: Library, policy: Policy) -> Room {
+  claim every file: File {
+    (file.size <= result.open_to(file)) == has_room(state, policy, file, state.now)
+  }
+
   held_for = match state.requests.queue.first() {
     some(oldest) if policy.deadline(oldest) <= state.now => oldest.file
     else => none
@@ -112,12 +174,22 @@ fn Room.open_to(self, file: File) -> Int {
 // During its turn, a tape is simply read in order. After that its overdue requests go first, and
 // none is read that came after an overdue request that needs a mount.
 fn choose_read(state: Library, policy: Policy, overdue: Size?) -> Decision? {
+  proved require overdue
+    == state.requests.queue.find_where(request => is_owed_mount(state, policy, request, state.now))
+  claim if result is none {
+    every drive in state.drives.all { has_nothing_to_read(state, policy, drive, state.now) }
+  }
+
   queue = state.requests.queue
   ahead_of_overdue = queue[..overdue else queue.size]
   urgent_count = ahead_of_overdue.partition_point(request => policy.deadline(request) <= state.now)
   urgent = ahead_of_overdue[..urgent_count]
   room = Room.new(state, policy)
   for index, drive in state.drives.all {
+    invariant every earlier in state.drives.all[..index] {
+      has_nothing_to_read(state, policy, earlier, state.now)
+    }
+
     if not drive.is_idle(state.now) { continue }
     next = if state.now < drive.loaded_at + policy.turn {
       next_on_tape(drive, queue, room)
@@ -139,6 +211,12 @@ fn next_on_tape(drive: Drive, requests: [Request], room: Room) -> File? {
     drive.tape == file.tape
       and file.size <= room.open_to(file)
       and any request in requests { request.file == file }
+  }
+
+  claim if result is none {
+    every request in requests {
+      drive.tape != request.file.tape or request.file.size > room.open_to(request.file)
+    }
   }
 
   readable = requests.filter(
@@ -193,10 +271,18 @@ type Batch { bytes: Int = 0, request_count: Int = 0 }
 // Finds the shelved tape that would serve the most requests. A tie goes to the longest wait.
 fn best_batch(state: Library, room: Room) -> TapeId? {
   claim if result is some(tape) { is_shelved(state, tape) }
+  claim if result is none {
+    every request in state.requests.queue {
+      not is_shelved(state, request.file.tape) or request.file.size > room.open_to(request.file)
+    }
+  }
 
   var batches = Map<TapeId, Batch>(), counted = Set<FileId>()
-  for request in state.requests.queue {
+  for position, request in state.requests.queue {
     invariant every tape, _ in batches { is_shelved(state, tape) }
+    invariant not batches.is_empty() or every earlier in state.requests.queue[..position] {
+      not is_shelved(state, earlier.file.tape) or earlier.file.size > room.open_to(earlier.file)
+    }
 
     file = request.file
     if file.size > room.open_to(file) or state.drives.holds(file.tape) { continue }

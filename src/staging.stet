@@ -34,7 +34,7 @@ pub type StagingDisk {
 
 pub fn StagingDisk.new(size: ByteCount, keep: Seconds) -> StagingDisk { StagingDisk { size, keep } }
 
-pub fn StagingDisk.room(self) -> Int { @size - @used }
+pub fn StagingDisk.room(self) -> ByteCount { @size - @used }
 
 // Sets room aside for a read that's starting.
 pub fn StagingDisk.admit(edit self, file: File, ready_at: Seconds) {
