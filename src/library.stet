@@ -13,6 +13,7 @@ pub type Library {
   pub readonly requests: Requests,
   pub readonly run: Run = Run {},
 }
+  claim every method except [advance] { @now == old @now }
   claim every method except [start] { @drives.all == old @drives.all }
 
   // **No file loses its room during its read,** or before it has been kept long enough.
@@ -136,6 +137,12 @@ fn Library.cancel(edit self, researcher: ResearcherId, file: FileId) {
 }
 
 fn Library.next_change(self) -> Seconds? {
+  claim every drive in @drives.all {
+    drive.idle_at <= @now or (result is some(at) and at <= drive.idle_at)
+  }
+
+  claim every _, staged in @disk.files { result is some(at) and at <= staged.ready_at + @disk.keep }
+
   next_idle = @drives.all.filter(drive => not drive.is_idle(@now)).map(drive => drive.idle_at).min()
   earliest([next_idle, @disk.next_expiry()])
 }
@@ -143,9 +150,19 @@ fn Library.next_change(self) -> Seconds? {
 fn Library.advance(edit self, to: Seconds) {
   require to > @now
 
+  // The clock stops whenever a drive comes free or a file expires.
+  proved require every drive in @drives.all { drive.idle_at <= @now or to <= drive.idle_at }
+  proved require every _, staged in @disk.files { to <= staged.ready_at + @disk.keep }
+
   @now = to
   @run.outcomes += @requests.deliver(to)
   @disk.expire(to)
 }
 
-fn earliest(times: [Seconds?]) -> Seconds? { times.filter_map(time => time).min() }
+fn earliest(times: [Seconds?]) -> Seconds? {
+  claim every time in times {
+    if time is some(at) { result is some(first) and first <= at }
+  }
+
+  times.filter_map(time => time).min()
+}

@@ -13,6 +13,21 @@ import ./units { ByteCount, Seconds }
 pub data Policy { overdue_after: Seconds, turn: Seconds }
 
 pub fn replay(history: History, policy: Policy) -> Run {
+  // **Overdue requests get the next available mount, oldest first,** all through the run.
+  claim before Library.start(state, decision) {
+    every request in state.requests.queue {
+      if is_owed_mount(state, policy, request, state.now) {
+        is_fair_to(request, state, policy, decision)
+      }
+    }
+  }
+
+  // The clock never passes a second in which a drive had work to do. That includes the second in
+  // which a request becomes overdue.
+  claim before Library.advance(state, to) {
+    every second in state.now..to { has_no_work(state, policy, second) }
+  }
+
   library.replay(history, (edit state) => {
     while decide(state, policy) is some(decision) { state.start(decision) }
     next_deadline(state, policy)
