@@ -15,8 +15,20 @@ pub data Event { at: Seconds, verb: Verb, researcher: ResearcherId, file: File }
 // `keep` is how long a file stays on the staging disk after it has been read.
 pub data Site { drive_count: Size, disk_size: ByteCount, keep: Seconds }
 
-// The events are in order of time, and no requested file is larger than the disk.
 pub data History { site: Site, events: List<Event> }
+
+// The events are in order of time, and the site could serve each request.
+pub spec fn History.is_valid(self) -> Bool {
+  is_in_order(@events) and every event in @events {
+    event.verb is :cancel or (@site.drive_count > 0 and event.file.size <= @site.disk_size)
+  }
+}
+
+pub spec fn is_in_order(events: [Event]) -> Bool {
+  every j in 0..events.size {
+    every i in 0..j { events[i].at <= events[j].at }
+  }
+}
 
 // The name behind each id.
 pub data Names { tapes: List<Text>, files: List<Text>, researchers: List<Text> }

@@ -1,6 +1,6 @@
 // The library that the new queue runs in. It behaves as the C module does, but chooses nothing.
 import ./drives { Drives }
-import ./history { Event, FileId, History, ResearcherId, Site }
+import ./history { Event, File, FileId, History, ResearcherId, Site }
 import ./requests { Request, Requests }
 import ./run { Decision, Outcome, Run, Ticket }
 import ./staging { StagedFile, StagingDisk }
@@ -23,12 +23,23 @@ pub type Library {
     }
   }
 
+  claim every method {
+    @disk.size == old @disk.size and @disk.keep == old @disk.keep
+  }
+
   // Nor does it keep that room any longer.
   claim every _, staged in @disk.files { @now < staged.ready_at + @disk.keep }
+
+  // Every queued request could be served, and needs a read.
+  claim every request in @requests.queue {
+    @can_serve(request.file) and not @disk.files.has(request.file.id)
+  }
 
 // Plays a history out. Whenever something has changed, `dispatch` gives the drives their work. It
 // returns a later time at which it wants to be asked again even if nothing has, or none.
 pub fn replay(history: History, dispatch: fn(edit Library) -> Seconds?) -> Run {
+  proved require history.is_valid()
+
   var library = Library.new(history.site), ticket = 0
   loop {
     while history.events.get(ticket) is some(event) and event.at == library.now {
@@ -41,11 +52,7 @@ pub fn replay(history: History, dispatch: fn(edit Library) -> Seconds?) -> Run {
     library.advance(next)
   }
 
-  if not library.requests.queue.is_empty() {
-    panic("the drives stopped with requests still queued")
-  }
-
-  library.run.in_ticket_order()
+  library.finish()
 }
 
 fn Library.new(site: Site) -> Library {
@@ -56,12 +63,25 @@ fn Library.new(site: Site) -> Library {
   }
 }
 
+spec fn Library.can_serve(self, file: File) -> Bool {
+  @drives.all.size > 0 and file.size <= @disk.size
+}
+
+// Someone is waiting, and there's no job to finish and no file to expire.
+pub spec fn Library.is_stalled(self) -> Bool {
+  @requests.queue.size > 0
+    and @disk.files.is_empty()
+    and every drive in @drives.all { drive.idle_at <= @now }
+}
+
 pub spec fn Library.allows(self, decision: Decision) -> Bool {
   drive = @drives.all.get(decision.drive) else return false
   is_safe = match decision.action {
     :mount(tape) => every other in @drives.all { other.tape != tape }
     // **A read starts only when its file has room on disk.**
-    :read(file) => drive.tape == file.tape and @disk.used + file.size <= @disk.size
+    :read(file) => drive.tape == file.tape
+      and @disk.used + file.size <= @disk.size
+      and not @disk.files.has(file.id)
   }
 
   is_safe and decision.at == @now and drive.idle_at <= @now
@@ -101,6 +121,8 @@ pub fn Library.start(edit self, decision: Decision) {
 }
 
 fn Library.receive(edit self, ticket: Ticket, event: Event) {
+  proved require event.verb is :cancel or @can_serve(event.file)
+
   Event { researcher, file, .. } = event
   match event.verb {
     :request => @accept(Request { ticket, researcher, file, asked_at: @now })
@@ -109,6 +131,8 @@ fn Library.receive(edit self, ticket: Ticket, event: Event) {
 }
 
 fn Library.accept(edit self, request: Request) {
+  proved require @can_serve(request.file)
+
   match @disk.files.get(request.file.id) {
     none => @requests.enqueue(request)
     some(staged) if staged.ready_at > @now => @requests.join_read(request, staged.ready_at)
@@ -157,6 +181,11 @@ fn Library.advance(edit self, to: Seconds) {
   @now = to
   @run.outcomes += @requests.deliver(to)
   @disk.expire(to)
+}
+
+fn Library.finish(take self) -> Run {
+  if not @requests.queue.is_empty() { panic("the drives stopped with requests still queued") }
+  @run.in_ticket_order()
 }
 
 fn earliest(times: [Seconds?]) -> Seconds? {

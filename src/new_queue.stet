@@ -13,6 +13,8 @@ import ./units { ByteCount, Seconds }
 pub data Policy { overdue_after: Seconds, turn: Seconds }
 
 pub fn replay(history: History, policy: Policy) -> Run {
+  proved require history.is_valid()
+
   // **Overdue requests get the next available mount, oldest first,** all through the run.
   claim before Library.start(state, decision) {
     every request in state.requests.queue {
@@ -27,6 +29,9 @@ pub fn replay(history: History, policy: Policy) -> Run {
   claim before Library.advance(state, to) {
     every second in state.now..to { has_no_work(state, policy, second) }
   }
+
+  // The run doesn't end while anyone is queued.
+  claim before Library.finish(state) { state.requests.queue.is_empty() }
 
   library.replay(history, (edit state) => {
     while decide(state, policy) is some(decision) { state.start(decision) }
@@ -52,6 +57,9 @@ fn decide(state: Library, policy: Policy) -> Decision? {
 
   // **A drive is only left idle if there's no work that it may do.**
   claim if result is none { has_no_work(state, policy, state.now) }
+
+  // Whatever the rules above make it wait for, it never waits for something that won't happen.
+  claim if result is none { not state.is_stalled() }
 
   if not state.drives.all.any(drive => drive.is_idle(state.now)) { return none }
   overdue = overdue_position(state, policy)

@@ -23,6 +23,8 @@ pub table Problem  | message: Str {
 pub data InvalidLine { number: Int, problem: Problem }
 
 pub fn parse(text: Str) -> (History, Names) {
+  claim if succeeds { result.0.is_valid() }
+
   var parser = Parser {}
   lines = text.trim_prefix("\u{feff}").lines()
   for index, line in lines {
@@ -52,6 +54,14 @@ type Parser {
   researchers: Map<Text, ResearcherId> = Map(),
   events: List<Event> = [],
 }
+  claim history.is_in_order(@events)
+  claim every event in @events {
+    event.verb is :cancel or (@disk_size is some(size) and event.file.size <= size)
+  }
+
+  // If there's an event, there's a tape and so a drive.
+  claim @drive_count != 0
+  claim if @tapes.is_empty() { @catalog.is_empty() and @events.is_empty() }
 
 fn Parser.read_line(edit self, line: Str, number: Int) {
   words = words_before_comment(line)
