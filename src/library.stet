@@ -1,6 +1,6 @@
 // The library that the new queue runs in. It behaves as the C module does, but chooses nothing.
-import ./drives { Drives }
-import ./history { Event, File, FileId, History, ResearcherId, Site }
+import ./drives { Drive, Drives }
+import ./history { Event, File, History, Site }
 import ./requests { Request, Requests }
 import ./run { Decision, Outcome, Run, Ticket }
 import ./staging { StagedFile, StagingDisk }
@@ -12,19 +12,22 @@ pub type Library {
   pub readonly disk: StagingDisk,
   pub readonly requests: Requests,
   pub readonly run: Run = Run {},
+  received: ProofOnly<List<Event>> = proof_only([]),  // the history so far
 }
   claim every method except [advance] { @now == old @now }
-  claim every method except [start] { @drives.all == old @drives.all }
+  claim every method except [start] {
+    @drives.all == old @drives.all and @run.decisions == old @run.decisions
+  }
+
+  claim every method {
+    @disk.size == old @disk.size and @disk.keep == old @disk.keep
+  }
 
   // **No file loses its room during its read,** or before it has been kept long enough.
   claim every method {
     every id, staged in old @disk.files {
       if @now < staged.ready_at + old @disk.keep { @disk.files.get(id) == staged }
     }
-  }
-
-  claim every method {
-    @disk.size == old @disk.size and @disk.keep == old @disk.keep
   }
 
   // Nor does it keep that room any longer.
@@ -35,14 +38,43 @@ pub type Library {
     @can_serve(request.file) and not @disk.files.has(request.file.id)
   }
 
+  // **No request is lost.** Each is queued, is being read or has ended, and only one of those.
+  claim every ticket: Ticket {
+    @requests.count(ticket) + @run.outcomes.count(outcome => outcome.ticket == ticket)
+      == if @received.get(ticket)?.verb == :request { 1 } else { 0 }
+  }
+
+  claim every request in @requests.queue { @has_received(request) }
+  claim every delivery in @requests.deliveries {
+    @has_received(delivery.request)
+      and @now < delivery.ready_at
+      and @disk.files.get(delivery.request.file.id)?.ready_at == delivery.ready_at
+  }
+
+  // A request only ends for a good reason, and isn't served until its file has been read in full.
+  claim every id, staged in @disk.files { run.is_read_before(@run.decisions, id, staged.ready_at) }
+  claim every outcome in @run.outcomes { outcome.is_justified(@received, @run.decisions) }
+  claim every method {
+    (old @run.outcomes).is_prefix_of(@run.outcomes)
+      and every outcome in @run.outcomes[old @run.outcomes.size..] {
+        outcome.ending is :canceled
+          or is_ready(old @disk, @received[outcome.ticket].file, outcome.at)
+      }
+  }
+
 // Plays a history out. Whenever something has changed, `dispatch` gives the drives their work. It
 // returns a later time at which it wants to be asked again even if nothing has, or none.
 pub fn replay(history: History, dispatch: fn(edit Library) -> Seconds?) -> Run {
   proved require history.is_valid()
+  claim result.accounts_for(history.events)
 
   var library = Library.new(history.site), ticket = 0
   loop {
+    invariant ticket <= history.events.size and library.received == history.events[..ticket]
+
     while history.events.get(ticket) is some(event) and event.at == library.now {
+      invariant ticket <= history.events.size and library.received == history.events[..ticket]
+
       library.receive(ticket, event)
       ticket += 1
     }
@@ -52,15 +84,29 @@ pub fn replay(history: History, dispatch: fn(edit Library) -> Seconds?) -> Run {
     library.advance(next)
   }
 
+  prove library.received == history.events
   library.finish()
 }
 
 fn Library.new(site: Site) -> Library {
+  claim result.drives.all == List.filled(site.drive_count, Drive {})
+  claim result.disk.size == site.disk_size and result.disk.keep == site.keep
+
   Library {
     drives: Drives.new(site.drive_count),
     disk: StagingDisk.new(site.disk_size, site.keep),
     requests: Requests.new(),
   }
+}
+
+spec fn Library.has_received(self, request: Request) -> Bool {
+  Request { ticket, researcher, file, asked_at } = request
+  asked_at <= @now
+    and @received.get(ticket) == Event { at: asked_at, verb: :request, researcher, file }
+}
+
+spec fn is_ready(disk: StagingDisk, file: File, at: Int) -> Bool {
+  disk.files.get(file.id) is some(staged) and staged.ready_at <= at
 }
 
 spec fn Library.can_serve(self, file: File) -> Bool {
@@ -90,6 +136,7 @@ pub spec fn Library.allows(self, decision: Decision) -> Bool {
 // This is the only way to start a mount or a read.
 pub fn Library.start(edit self, decision: Decision) {
   proved require @allows(decision)
+  claim @run.decisions == old @run.decisions + [decision] and @received == old @received
 
   // The file takes its room at once, and is ready when the drive is done.
   claim if decision.action is :read(file) {
@@ -121,18 +168,23 @@ pub fn Library.start(edit self, decision: Decision) {
 }
 
 fn Library.receive(edit self, ticket: Ticket, event: Event) {
+  proved require ticket == @received.size and event.at == @now
   proved require event.verb is :cancel or @can_serve(event.file)
+  claim @received == old @received + [event]
 
-  Event { researcher, file, .. } = event
   match event.verb {
-    :request => @accept(Request { ticket, researcher, file, asked_at: @now })
-    :cancel => @cancel(researcher, file.id)
+    :request => @accept(ticket, event)
+    :cancel => @cancel(event)
   }
 }
 
-fn Library.accept(edit self, request: Request) {
-  proved require @can_serve(request.file)
+fn Library.accept(edit self, ticket: Ticket, event: Event) {
+  proved require ticket == @received.size and event.at == @now
+  proved require event.verb is :request and @can_serve(event.file)
+  claim @received == old @received + [event]
 
+  @received = proof_only(@received + [event])
+  request = Request { ticket, researcher: event.researcher, file: event.file, asked_at: @now }
   match @disk.files.get(request.file.id) {
     none => @requests.enqueue(request)
     some(staged) if staged.ready_at > @now => @requests.join_read(request, staged.ready_at)
@@ -140,19 +192,27 @@ fn Library.accept(edit self, request: Request) {
   }
 }
 
-fn Library.cancel(edit self, researcher: ResearcherId, file: FileId) {
+fn Library.cancel(edit self, event: Event) {
+  proved require event.verb is :cancel and event.at == @now
+  claim @received == old @received + [event]
+
+  claim every request in @requests.queue {
+    request.researcher != event.researcher or request.file.id != event.file.id
+  }
+
   // Nobody else loses a request, a read that's under way or a file on the disk.
   claim every request in old @requests.queue {
-    request.researcher == researcher or @requests.queue.has(request)
+    request.researcher == event.researcher or @requests.queue.has(request)
   }
 
   claim every delivery in old @requests.deliveries {
-    delivery.request.researcher == researcher or @requests.deliveries.has(delivery)
+    delivery.request.researcher == event.researcher or @requests.deliveries.has(delivery)
   }
 
   claim @drives.all == old @drives.all and identical(@disk.files, old @disk.files)
 
-  canceled = @requests.cancel(researcher, file)
+  @received = proof_only(@received + [event])
+  canceled = @requests.cancel(event.researcher, event.file.id)
   @run.outcomes += canceled.map(request => Outcome {
     ticket: request.ticket,
     at: @now,
@@ -184,6 +244,10 @@ fn Library.advance(edit self, to: Seconds) {
 }
 
 fn Library.finish(take self) -> Run {
+  proved require @disk.files.is_empty()
+  claim result.accounts_for(@received)
+
+  prove @requests.deliveries.is_empty()
   if not @requests.queue.is_empty() { panic("the drives stopped with requests still queued") }
   @run.in_ticket_order()
 }

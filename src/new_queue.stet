@@ -24,14 +24,19 @@ pub fn replay(history: History, policy: Policy) -> Run {
     }
   }
 
+  claim before Library.start(state, decision) {
+    if decision.action is :read(file) { has_room(state, policy, file, state.now) }
+  }
+
   // The clock never passes a second in which a drive had work to do. That includes the second in
   // which a request becomes overdue.
   claim before Library.advance(state, to) {
     every second in state.now..to { has_no_work(state, policy, second) }
   }
 
-  // The run doesn't end while anyone is queued.
+  // **If I don't cancel, I get my file.** The first claim rules out a run that gives up on me.
   claim before Library.finish(state) { state.requests.queue.is_empty() }
+  claim result.accounts_for(history.events)
 
   library.replay(history, (edit state) => {
     while decide(state, policy) is some(decision) { state.start(decision) }

@@ -20,6 +20,12 @@ pub type Requests {
 
 pub fn Requests.new() -> Requests { Requests {} }
 
+// How many of the requests have this ticket.
+pub spec fn Requests.count(self, ticket: Ticket) -> Int {
+  @queue.count(request => request.ticket == ticket)
+    + @deliveries.count(delivery => delivery.request.ticket == ticket)
+}
+
 pub fn Requests.enqueue(edit self, request: Request) {
   require if @queue.last() is some(latest) { latest.asked_at <= request.asked_at }
 
@@ -33,12 +39,18 @@ pub fn Requests.join_read(edit self, request: Request, ready_at: Seconds) {
 
 // One read serves everyone who is queued for the file.
 pub fn Requests.start_read(edit self, file: FileId, ready_at: Seconds) {
+  claim every ticket: Ticket { @count(ticket) == (old self).count(ticket) }
+
   served = @queue.filter(request => request.file.id == file)
   @deliveries += served.map(request => Delivery { request, ready_at })
   @queue.retain(request => request.file.id != file)
 }
 
 pub fn Requests.deliver(edit self, now: Seconds) -> List<Outcome> {
+  claim every ticket: Ticket {
+    @count(ticket) + result.count(outcome => outcome.ticket == ticket) == (old self).count(ticket)
+  }
+
   due = @deliveries.filter(delivery => delivery.ready_at <= now)
   @deliveries.retain(delivery => delivery.ready_at > now)
   due.map(done => Outcome { ticket: done.request.ticket, at: done.ready_at, ending: :served })
@@ -54,14 +66,27 @@ pub fn Requests.cancel(edit self, researcher: ResearcherId, file: FileId) -> Lis
     other => other.request.researcher != researcher or other.request.file.id != file
   )
   claim every request in result { request.researcher == researcher and request.file.id == file }
+  claim every ticket: Ticket {
+    @count(ticket) + result.count(request => request.ticket == ticket) == (old self).count(ticket)
+  }
 
   queued = @queue.filter(request => request.matches(researcher, file))
-  reading = @deliveries
-    .map(delivery => delivery.request)
-    .filter(request => request.matches(researcher, file))
+  reading = @deliveries.filter(delivery => delivery.request.matches(researcher, file))
   @queue.retain(request => not request.matches(researcher, file))
   @deliveries.retain(delivery => not delivery.request.matches(researcher, file))
-  queued + reading
+  prove every ticket: Ticket {
+    @queue.count(request => request.ticket == ticket)
+        + queued.count(request => request.ticket == ticket)
+      == (old @queue).count(request => request.ticket == ticket)
+  }
+
+  prove every ticket: Ticket {
+    @deliveries.count(delivery => delivery.request.ticket == ticket)
+        + reading.count(delivery => delivery.request.ticket == ticket)
+      == (old @deliveries).count(delivery => delivery.request.ticket == ticket)
+  }
+
+  queued + reading.map(delivery => delivery.request)
 }
 
 fn Request.matches(self, researcher: ResearcherId, file: FileId) -> Bool {
