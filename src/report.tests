@@ -1,0 +1,118 @@
+// Writes random histories out as text, and checks every figure that the real main prints for them.
+import random
+import server/scenarios { run_command }
+import ./history { Event, ResearcherId }
+import ./main
+import ./new_queue { Policy }
+import ./old_queue
+import ./workloads { pick, random_history }
+
+fn clock(seconds: Int) -> Text {
+  "{seconds / 3600}:{(seconds % 3600 / 60).zero_pad(2)}:{(seconds % 60).zero_pad(2)}"
+}
+
+fn history_text(sample: History) -> Text {
+  site = sample.site
+  var text = "drives {site.drive_count}\ndisk {site.disk_size}\nkeep {site.keep}s\n"
+  for file in Set.of(sample.events.map(event => event.file)) {
+    text.add("file f{Int(file.id)} t{Int(file.tape)} {file.offset} {file.size}\n")
+  }
+
+  for Event { at, verb, researcher, file } in sample.events {
+    text.add("{clock(at)} {verb.name} r{Int(researcher)} f{Int(file.id)}\n")
+  }
+
+  text
+}
+
+fn decision_text(run: Run, position: Size) -> Text {
+  decision = run.decisions.get(position) else return "has nothing more to do"
+  job = match decision.action {
+    :mount(tape) => "mounts t{Int(tape)}"
+    :read(file) => "reads f{Int(file.id)}"
+  }
+
+  "{clock(decision.at)} drive {decision.drive + 1} {job}"
+}
+
+fn difference_lines(old_run: Run, new_run: Run) -> List<Text> {
+  for position in 0..max(old_run.decisions.size, new_run.decisions.size) {
+    (was, is_now) = (decision_text(old_run, position), decision_text(new_run, position))
+    if was != is_now {
+      return ["The queues first differ at decision {position + 1}:", "old {was}", "new {is_now}"]
+    }
+  }
+
+  ["The two queues made the same decisions."]
+}
+
+type Figures { served: Int = 0, canceled: Int = 0, mean: Text = "-", longest: Text = "-" }
+
+// With no researcher, these are everyone's.
+fn figures(sample: History, run: Run, researcher: ResearcherId?) -> Figures {
+  var found = Figures {}, total = 0, longest = 0
+  for outcome in run.outcomes {
+    request = sample.events[outcome.ticket]
+    if researcher is some(id) and id != request.researcher { continue }
+    if outcome.ending is :served { found.served += 1 } else { found.canceled += 1 }
+    total += outcome.at - request.at
+    longest = max(longest, outcome.at - request.at)
+  }
+
+  count = found.served + found.canceled
+  if count == 0 { return found }
+  Figures { ..found, mean: clock((2 * total + count) / (2 * count)), longest: clock(longest) }
+}
+
+fn totals_lines(sample: History, old_run: Run, new_run: Run) -> List<Text> {
+  (was, now) = (figures(sample, old_run, none), figures(sample, new_run, none))
+  changes = [old_run, new_run].map(run => run.decisions.count(job => job.action is not :read(_)))
+  [
+    "Old New",
+    "Tape changes {changes[0]} {changes[1]}",
+    "Requests served {was.served} {now.served}",
+    "Requests canceled {was.canceled} {now.canceled}",
+    "Mean wait {was.mean} {now.mean}",
+    "Longest wait {was.longest} {now.longest}",
+  ]
+}
+
+fn researcher_lines(sample: History, old_run: Run, new_run: Run) -> List<Text> {
+  var lines: List<Text> = [
+    "Old New Old mean New mean Old New",
+    "Researcher Requests cancels cancels wait wait longest longest",
+  ]
+
+  for id in Set.of(sample.events.map(event => event.researcher)).keys().sorted() {
+    (was, now) = (figures(sample, old_run, id), figures(sample, new_run, id))
+    requests = sample.events.count(event => event.verb is :request and event.researcher == id)
+    cancels = "{was.canceled} {now.canceled}"
+    lines.push("r{Int(id)} {requests} {cancels} {was.mean} {now.mean} {was.longest} {now.longest}")
+  }
+
+  lines
+}
+
+// The expected runs don't go through the parser, so they have any drives that it leaves out.
+test "the report has the figures of the history that was written" with scenarios {
+  var rng = random.new(each(0..200))
+  sample = random_history(edit rng)
+  policy = Policy {
+    overdue_after: pick(edit rng, [0, 300, 14_400]),
+    turn: pick(edit rng, [0, 120]),
+  }
+
+  (old_run, new_run) = (old_queue.replay(sample), new_queue.replay(sample, policy))
+  expected = [
+    difference_lines(old_run, new_run),
+    totals_lines(sample, old_run, new_run),
+    researcher_lines(sample, old_run, new_run),
+  ]
+
+  scenarios.run(main.main, autostart: false, () => {
+    options = "--overdue {policy.overdue_after}s --turn {policy.turn}s"
+    printed = run_command("{options} -", input: history_text(sample))
+    expect printed.exit_code == 0 and printed.stderr == ""
+    expect printed.stdout.lines().map(line => line.words().list().join(" ")) == expected.join([""])
+  })
+}
