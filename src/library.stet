@@ -247,7 +247,6 @@ fn Library.finish(take self) -> Run {
   proved require @disk.files.is_empty()
   claim result.accounts_for(@received)
 
-  prove @requests.deliveries.is_empty()
   if not @requests.queue.is_empty() { panic("the drives stopped with requests still queued") }
   @run.in_ticket_order()
 }

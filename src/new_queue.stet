@@ -64,7 +64,7 @@ fn decide(state: Library, policy: Policy) -> Decision? {
   claim if result is none { has_no_work(state, policy, state.now) }
 
   // Whatever the rules above make it wait for, it never waits for something that won't happen.
-  claim if result is none { not state.is_stalled() }
+  claim if result is none { not state.is_stalled() } by { stall_leaves_work(state, policy) }
 
   if not state.drives.all.any(drive => drive.is_idle(state.now)) { return none }
   overdue = overdue_position(state, policy)
@@ -156,6 +156,29 @@ spec fn may_mount(state: Library, policy: Policy, drive: Drive, position: Int, a
 
 spec fn has_room(state: Library, policy: Policy, file: File, at: Int) -> Bool {
   state.disk.used + file.size <= state.disk.size and leaves_room_for_oldest(state, policy, file, at)
+}
+
+// With the disk empty and the drives idle, the oldest request's file has room. It can be read or
+// mounted, unless it isn't overdue, and then every other file has room too.
+proof fn stall_leaves_work(state: Library, policy: Policy) {
+  claim if state.is_stalled() { not has_no_work(state, policy, state.now) }
+
+  if not state.is_stalled() { return }
+  queue = state.requests.queue
+  prove has_room(state, policy, queue[0].file, state.now)
+  prove every drive in state.drives.all {
+    if drive.tape == queue[0].file.tape { may_read(state, policy, drive, 0, state.now) }
+  }
+
+  first = state.drives.all[0]
+  if is_owed_mount(state, policy, queue[0], state.now) {
+    prove may_mount(state, policy, first, 0, state.now)
+  } else if is_shelved(state, queue[0].file.tape) {
+    match queue.find_where(request => first.tape == request.file.tape) {
+      some(position) => prove may_read(state, policy, first, position, state.now)
+      none => prove may_mount(state, policy, first, 0, state.now)
+    }
+  }
 }
 
 fn Policy.deadline(self, request: Request) -> Seconds { request.asked_at + @overdue_after }
