@@ -24,6 +24,7 @@ pub fn replay(history: History, policy: Policy) -> Run {
     }
   }
 
+  // No read takes room that's in use, or that's held for the oldest request.
   claim before Library.start(state, decision) {
     if decision.action is :read(file) { has_room(state, policy, file, state.now) }
   }
@@ -158,22 +159,24 @@ spec fn has_room(state: Library, policy: Policy, file: File, at: Int) -> Bool {
   state.disk.used + file.size <= state.disk.size and leaves_room_for_oldest(state, policy, file, at)
 }
 
-// With the disk empty and the drives idle, the oldest request's file has room. It can be read or
-// mounted, unless it isn't overdue, and then every other file has room too.
+// With the disk empty and every drive idle, some job may always start.
 proof fn stall_leaves_work(state: Library, policy: Policy) {
   claim if state.is_stalled() { not has_no_work(state, policy, state.now) }
 
   if not state.is_stalled() { return }
   queue = state.requests.queue
-  prove has_room(state, policy, queue[0].file, state.now)
+
+  // The oldest request's file has room, so it may be read if its tape is in a drive.
   prove every drive in state.drives.all {
     if drive.tape == queue[0].file.tape { may_read(state, policy, drive, 0, state.now) }
   }
 
   first = state.drives.all[0]
   if is_owed_mount(state, policy, queue[0], state.now) {
+    // Nobody is ahead of it, so it may take any drive.
     prove may_mount(state, policy, first, 0, state.now)
   } else if is_shelved(state, queue[0].file.tape) {
+    // Nothing is overdue, so no room is held. A drive may read for whoever needs it, or is spare.
     match queue.find_where(request => first.tape == request.file.tape) {
       some(position) => prove may_read(state, policy, first, position, state.now)
       none => prove may_mount(state, policy, first, 0, state.now)
