@@ -24,6 +24,9 @@ pub fn replay(history: History, policy: Policy) -> Run {
     }
   }
 
+  // A mount is no use if a later request can take the tape out again before it's read.
+  claim before Library.start(state, decision) { unloads_fairly(state, policy, decision) }
+
   // No read takes room that's in use, or that's held for the oldest request.
   claim before Library.start(state, decision) {
     if decision.action is :read(file) { has_room(state, policy, file, state.now) }
@@ -55,6 +58,8 @@ fn decide(state: Library, policy: Policy) -> Decision? {
       is_fair_to(request, state, policy, result)
     }
   }
+
+  claim if result is some(decision) { unloads_fairly(state, policy, decision) }
 
   // Smaller files can't keep taking the room that the oldest overdue request needs.
   claim if result?.action is some(:read(file)) {
@@ -101,6 +106,18 @@ spec fn is_fair_to(overdue: Request, state: Library, policy: Policy, choice: Dec
     }
     :read(file) => state.now < drive.loaded_at + policy.turn
       or any other in queue { other.asked_at <= overdue.asked_at and other.file == file }
+  }
+}
+
+// A tape that someone needs is only unloaded for an overdue request that's ahead of theirs.
+spec fn unloads_fairly(state: Library, policy: Policy, decision: Decision) -> Bool {
+  :mount(tape) = decision.action else return true
+  drive = state.drives.all.get(decision.drive) else return false
+  queue = state.requests.queue
+  every position, request in queue {
+    drive.tape != request.file.tape or any earlier in 0..position {
+      queue[earlier].file.tape == tape and is_owed_mount(state, policy, queue[earlier], state.now)
+    }
   }
 }
 
