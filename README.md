@@ -52,23 +52,42 @@ Times are H:MM or H:MM:SS from the start, in order, and the hours go on past 24.
 before any request, and a file before its own. NOTES.md has the finer rules.
 
 ## What's proved
-These hold for the new queue, whatever times the C code returns:
+These hold all through the new queue's run, for any history that the parser accepts, and whatever times
+the C code returns:
 - A tape is never in two drives.
-- A read starts only in an idle drive that has its tape, and when its file has room on disk. Freeing
-  that room at the right time is only tested.
+- A read starts only in an idle drive that has its tape, and when its file has room on disk. The file
+  holds that room until `keep` after the end of its read, and no longer.
 - While an overdue request needs a mount, any mount is for a request at least as old. So is any read
-  that starts after its tape's turn, and a drive is left idle only if its tape has such a request.
+  that starts after its tape's turn. A turn begins when the tape's mount ends, and nothing else renews it.
+- A tape that someone needs is only unloaded for an overdue request that's ahead of theirs.
+- No second passes in which an idle drive could have read a file or mounted a tape, by the rules in
+  NOTES.md. That includes the second in which a request becomes overdue.
 - Once the oldest queued request is overdue, no other read takes the room that it needs.
+- The run never ends with someone still waiting. Each request ends just once: it's served, no sooner
+  than its file has been read, or it's canceled by its own researcher's cancel of that file.
 - A cancel leaves everyone else's requests in the same order, and leaves reads under way and files on
-  disk alone. Recording how each request ended is only tested.
+  disk alone.
 
 The search for the first differing decision is proved too.
 
-## What's only tested
-The C code, reading a history and feeding its events in, the choice of batch, the reading order and the
-report's figures. On random histories, an independent audit checks both queues against the rules, and
-the new library must match the C one exactly when given the old queue's choices. That no request is left
-queued at the end is also checked on every run.
+**The proofs don't show that a run finishes.** They allow one that goes on forever, or that stops at one
+of the checks made at run time: that sums don't overflow, that the clock moves forward, and that each
+time from the C code is at least a second.
 
-A million requests take about 4 seconds and 250 MB. Each decision scans the backlog, so time grows with
-its square: 30,000 requests that arrive at once take 1 to 3 seconds.
+## What's only tested
+- That runs finish, and that a request is served in the very second that its file is ready.
+- Which batch, which drive and which file the new queue chooses, of those that the rules allow, and the
+  order of overdue requests that were made in the same second.
+- All of the C code, so every rule for the old queue, and that both queues face the same library. The C
+  code also checks on every run that no request is left over.
+- That a history's text and the options are read as they were meant, and the report's figures.
+
+On random histories:
+- An independent audit rebuilds the library whenever anything could have changed, and checks both queues
+  against the rules. For the new queue it checks every choice, and every drive that's left idle.
+- The new library must match the C one exactly when given the old queue's choices.
+- The printed report must match figures that are worked out separately.
+
+A million requests take from 4 to 30 seconds, depending on the machine and the backlog, and about 250 MB.
+Each decision scans the backlog, so time grows with its square: 30,000 requests that arrive at once take
+1 to 3 seconds.
