@@ -88,6 +88,6 @@ On random histories:
 - The new library must match the C one exactly when given the old queue's choices.
 - The printed report must match figures that are worked out separately.
 
-A million requests take from 4 to 30 seconds, depending on the machine and the backlog, and about 250 MB.
+A million requests take 4 to 30 seconds and 250 to 350 MB, depending on the machine and the history.
 Each decision scans the backlog, so time grows with its square: 30,000 requests that arrive at once take
 1 to 3 seconds.
