@@ -74,6 +74,45 @@ test "a queue may have run out of decisions where the two differ" with scenarios
   })
 }
 
+// At 0:10 both queues mount B in drive 2 and read a2 in drive 1, but they get to the two drives in
+// opposite orders.
+test "jobs that both queues start in the same second aren't a difference" with scenarios {
+  events: List<Str> = ["0:00 request ann a1", "0:10 request bo b1", "0:10 request ann a2"]
+  later: List<Str> = ["0:20 request cy a4", "0:20 request cy a3"]
+
+  with_tool(() => {
+    same = run_command("-", input: Sample { drives: 2, events }.text())
+    expect same.stdout.lines()[0] == "The two queues made the same decisions."
+
+    different = run_command("-", input: Sample { drives: 2, events: events + later }.text())
+    expect different.stdout.lines()[..3] == [
+      "The queues first differ at decision 6:",
+      "  old  0:20:00 drive 1 reads a4",
+      "  new  0:20:00 drive 1 reads a3",
+    ]
+  })
+}
+
+test "a job that both queues start isn't shown as what one did instead" with scenarios {
+  // At 0:10 both queues read a2 in drive 1, and they give drive 2 different tapes.
+  events: List<Str> = [
+    "0:00 request ann a1",
+    "0:10 request bo b1",
+    "0:10 request ann a2",
+    "0:10 request cy c1",
+    "0:10 request cy c2",
+  ]
+
+  with_tool(() => {
+    compared = run_command("-", input: Sample { drives: 2, events }.text())
+    expect compared.stdout.lines()[..3] == [
+      "The queues first differ at decision 4:",
+      "  old  0:10:00 drive 2 mounts B",
+      "  new  0:10:00 drive 2 mounts C",
+    ]
+  })
+}
+
 test "a library with no files has an empty report" with scenarios {
   with_tool(() => {
     compared = run_command("-", input: "drives 1\ndisk 1G\nkeep 0s")
