@@ -1,5 +1,6 @@
 // Sets the old queue's run beside the new one's.
 import unicode
+import ./difference
 import ./history { History, Names }
 import ./run { Decision, Outcome, Run }
 import ./units { Seconds }
@@ -10,29 +11,20 @@ pub fn Comparison.report(self) -> Text {
   [@difference_section(), @totals_section(), @researchers_section()].join("\n")
 }
 
-// Returns none if the lists are equal. If one ends early, they differ where it ends.
-fn first_difference(left: [Decision], right: [Decision]) -> Size? {
-  claim (result is none) == (left == right)
-  claim if result is some(at) { left[..at] == right[..at] and left.get(at) != right.get(at) }
-
-  if left == right { none } else { left.common_prefix(right).size }
-}
-
 fn Comparison.difference_section(self) -> Text {
-  at = first_difference(@old_run.decisions, @new_run.decisions)
+  first = difference.find(@old_run.decisions, @new_run.decisions)
     else return "The two queues made the same decisions.\n"
 
   """
-    The queues first differ at decision {at + 1}:
-      old  {@describe(@old_run, at)}
-      new  {@describe(@new_run, at)}
+    The queues first differ at decision {first.shared_count + 1}:
+      old  {@describe(first.left)}
+      new  {@describe(first.right)}
 
     """
 }
 
-fn Comparison.describe(self, run: Run, at: Size) -> Text {
-  decision = run.decisions.get(at) else return "has nothing more to do"
-  decision.describe(@names)
+fn Comparison.describe(self, decision: Decision?) -> Text {
+  decision?.describe(@names) else "has nothing more to do"
 }
 
 fn Comparison.totals_section(self) -> Text {

@@ -25,8 +25,8 @@ fn history_text(sample: History) -> Text {
   text
 }
 
-fn decision_text(run: Run, position: Size) -> Text {
-  decision = run.decisions.get(position) else return "has nothing more to do"
+fn decision_text(next: Decision?) -> Text {
+  decision = next else return "has nothing more to do"
   job = match decision.action {
     :mount(tape) => "mounts t{Int(tape)}"
     :read(file) => "reads f{Int(file.id)}"
@@ -35,11 +35,20 @@ fn decision_text(run: Run, position: Size) -> Text {
   "{clock(decision.at)} drive {decision.drive + 1} {job}"
 }
 
+// Crosses off what both queues did, a second at a time, until something is left over.
 fn difference_lines(old_run: Run, new_run: Run) -> List<Text> {
-  for position in 0..max(old_run.decisions.size, new_run.decisions.size) {
-    (was, is_now) = (decision_text(old_run, position), decision_text(new_run, position))
-    if was != is_now {
-      return ["The queues first differ at decision {position + 1}:", "old {was}", "new {is_now}"]
+  var was = copy old_run.decisions, is_now = copy new_run.decisions, number = 1
+  while (was + is_now).map(decision => decision.at).min() is some(second) {
+    both = was.filter(decision => decision.at == second and is_now.has(decision))
+    was.retain(decision => not both.has(decision))
+    is_now.retain(decision => not both.has(decision))
+    number += both.size
+    if (was + is_now).any(decision => decision.at == second) {
+      return [
+        "The queues first differ at decision {number}:",
+        "old {decision_text(was.first())}",
+        "new {decision_text(is_now.first())}",
+      ]
     }
   }
 
