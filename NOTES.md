@@ -26,7 +26,8 @@
 - Within one second, reads finish, then files expire, then the history's lines apply, and then the
   drives get work.
 - Drives start empty, and a tape stays in until its drive is needed. Every mount is a tape change.
-- Two decisions differ if their time, drive or job does.
+- Two decisions differ if their time, drive or job does. The order of those in one second doesn't
+  matter, and the report numbers the ones that both queues made first.
 - The old queue passes over a request whose tape is busy, but lets nothing overtake one that's waiting
   for disk room.
 - The new queue sizes a tape's batch by taking its files in the order they were asked for, and skipping

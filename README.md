@@ -68,7 +68,8 @@ the C code returns:
 - A cancel leaves everyone else's requests in the same order, and leaves reads under way and files on
   disk alone.
 
-The search for the first differing decision is proved too.
+The comparison is proved too: it finds a difference just when one queue made a decision that the other
+didn't, and it's the earliest of those.
 
 **The proofs don't show that a run finishes.** They allow one that goes on forever, or that stops at one
 of the checks made at run time: that sums don't overflow, that the clock moves forward, and that each

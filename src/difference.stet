@@ -1,7 +1,7 @@
 // Where two runs part ways. Jobs that start in the same second start together, so the order in
 // which a queue got to them isn't a difference.
 import ./run { Decision }
-import ./units { Seconds }
+import ./units { Seconds, earliest }
 
 // The runs agree before the second `at`. They share `shared_count` decisions up to its end, and
 // then each has its own next one, or none if it has nothing more to do.
@@ -26,11 +26,44 @@ pub fn find(left: [Decision], right: [Decision]) -> Difference? {
     }
   }
 
-  if left == right { return none }
-  position = left.common_prefix(right).size
-  (left_next, right_next) = (left.get(position), right.get(position))
-  at = try [left_next, right_next].filter_map(next => next?.at).min()
-  Difference { at, shared_count: position, left: left_next, right: right_next }
+  at = try earliest([first_unshared_at(left, right), first_unshared_at(right, left)])
+  Difference {
+    at,
+    shared_count: left.count(decision => decision.at <= at and includes(right, decision)),
+    left: next_after_shared(left, right, at),
+    right: next_after_shared(right, left, at),
+  }
+}
+
+// When this run first made a decision that the other didn't.
+fn first_unshared_at(own: [Decision], other: [Decision]) -> Seconds? {
+  proved require is_in_order(own) and is_in_order(other)
+  claim every decision in own {
+    other.has(decision) or (result is some(at) and at <= decision.at)
+  }
+
+  claim if result is some(at) {
+    any decision in own { decision.at == at and not other.has(decision) }
+  }
+
+  own.first_where(decision => not includes(other, decision))?.at
+}
+
+fn next_after_shared(own: [Decision], other: [Decision], at: Seconds) -> Decision? {
+  proved require is_in_order(own) and is_in_order(other)
+  claim is_next(result, own, other, at)
+
+  own.first_where(decision => decision.at > at or not includes(other, decision))
+}
+
+// This only looks through the decision's own second.
+fn includes(decisions: [Decision], wanted: Decision) -> Bool {
+  proved require is_in_order(decisions)
+  claim result == decisions.has(wanted)
+
+  start = decisions.partition_point(decision => decision.at < wanted.at)
+  end = decisions.partition_point(decision => decision.at <= wanted.at)
+  decisions[start..end].has(wanted)
 }
 
 // Leaving out what both runs did up to the end of the second `at`, `next` is this run's earliest.

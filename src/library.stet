@@ -4,7 +4,7 @@ import ./history { Event, File, History, Site }
 import ./requests { Request, Requests }
 import ./run { Decision, Outcome, Run, Ticket }
 import ./staging { StagedFile, StagingDisk }
-import ./units { Seconds }
+import ./units { Seconds, earliest }
 
 pub type Library {
   pub readonly now: Seconds = 0,
@@ -249,12 +249,4 @@ fn Library.finish(take self) -> Run {
 
   if not @requests.queue.is_empty() { panic("the drives stopped with requests still queued") }
   @run.in_ticket_order()
-}
-
-fn earliest(times: [Seconds?]) -> Seconds? {
-  claim every time in times {
-    if time is some(at) { result is some(first) and first <= at }
-  }
-
-  times.filter_map(time => time).min()
 }

@@ -46,3 +46,13 @@ fn parse_sixtieths(text: Str) -> Int? {
 pub fn clock(seconds: Seconds) -> Text {
   "{seconds / 3600}:{(seconds / 60 % 60).zero_pad(2)}:{(seconds % 60).zero_pad(2)}"
 }
+
+pub fn earliest(times: [Seconds?]) -> Seconds? {
+  claim every time in times {
+    if time is some(at) { result is some(first) and first <= at }
+  }
+
+  claim result is none or times.has(result)
+
+  times.filter_map(time => time).min()
+}
