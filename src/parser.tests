@@ -18,6 +18,11 @@ test "comments, blank lines, a byte-order mark and CR LF are ignored" {
   expect parse(header + "file run#2 T3 0 1").1.files.last() == "run#2"
 }
 
+test "a log whose lines end in a bare CR doesn't vanish into its heading" {
+  log = "# time verb who file\r0:01 request ann a\r0:02 request bo a\r"
+  expect parse(header + log) fails InvalidLine { number: 6, .. }
+}
+
 test "files may touch on a tape, and fill the disk exactly" {
   expect parse(header + "file c T1 40G 100G\n0:00 request ann c").0.events.size == 1
 }
