@@ -23,6 +23,31 @@ test "a log whose lines end in a bare CR doesn't vanish into its heading" {
   expect parse(header + log) fails InvalidLine { number: 6, .. }
 }
 
+// These are all of Unicode's line breaks.
+const line_breaks: List<Text> = [
+  "\n",
+  "\r\n",
+  "\r",
+  "\u{b}",
+  "\u{c}",
+  "\u{85}",
+  "\u{2028}",
+  "\u{2029}",
+]
+
+test "however its lines end, a history is read in full or refused" {
+  comment = each("", " # note", "\n# heading")
+  (first, second) = (each(line_breaks), each(line_breaks))
+  text =
+    "{header}0:01 request ann a{comment}{first}0:02 request bo a{comment}{second}0:03 cancel bo a"
+  (parsed, _) = parse(text) catch _ {
+    expect not (first.ends_with("\n") and second.ends_with("\n"))
+    return
+  }
+
+  expect parsed.events.map(event => event.at) == [60, 120, 180]
+}
+
 test "files may touch on a tape, and fill the disk exactly" {
   expect parse(header + "file c T1 40G 100G\n0:00 request ann c").0.events.size == 1
 }
