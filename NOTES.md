@@ -39,3 +39,4 @@
   An overdue request's tape is mounted even if its file has no room yet.
 - A history is refused if files overlap on a tape, a file is empty, or a requested one is larger than
   the disk. Sizes go up to 1000P and times to a million hours, so that the C code can't overflow.
+- Lines end in LF or CR LF. Any other line break in the middle of a line is refused, even in a comment.

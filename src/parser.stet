@@ -5,6 +5,7 @@ import ./units { ByteCount, Seconds }
 pub table Problem  | message: Str {
   unknown_line     | "expected drives, disk, keep, file, or a time such as 0:05 or 27:00:30"
   unprintable      | "a word has a character that can't be printed"
+  bad_line_ending  | "lines have to end in LF or CR LF"
   bad_drives       | "expected a count of 1 or more, as in: drives 2"
   bad_disk         | "expected a size up to 1000P, as in: disk 500G"
   bad_keep         | "expected whole seconds up to 1000000h, as in: keep 30m"
@@ -64,6 +65,9 @@ type Parser {
   claim if @tapes.is_empty() { @catalog.is_empty() and @events.is_empty() }
 
 fn Parser.read_line(edit self, line: Str, number: Int) {
+  // A comment would swallow the lines that follow such a break.
+  if line.trim().chars.any(is_line_break) { fail Problem.bad_line_ending }
+
   words = words_before_comment(line)
   if words.any(word => word.char_list().any(char => char.is_unsafe_to_print())) {
     fail Problem.unprintable
@@ -114,6 +118,8 @@ fn Parser.site(self) -> Site? {
   drive_count = min(try @drive_count, @tapes.size)
   Site { drive_count, disk_size: try @disk_size, keep: try @keep }
 }
+
+fn is_line_break(char: Char) -> Bool { char is '\n'..='\r' | '\u{85}' | '\u{2028}' | '\u{2029}' }
 
 fn words_before_comment(line: Str) -> List<Str> {
   var words = line.words().list()

@@ -20,7 +20,7 @@ test "comments, blank lines, a byte-order mark and CR LF are ignored" {
 
 test "a log whose lines end in a bare CR doesn't vanish into its heading" {
   log = "# time verb who file\r0:01 request ann a\r0:02 request bo a\r"
-  expect parse(header + log) fails InvalidLine { number: 6, .. }
+  expect parse(header + log) fails InvalidLine { number: 6, problem: :bad_line_ending }
 }
 
 // These are all of Unicode's line breaks.
