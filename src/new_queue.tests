@@ -67,6 +67,15 @@ test "empty drives are filled first, and then the one that has been idle longest
     == ["0:00:00 drive 1 mounts A", "0:05:00 drive 2 mounts B", "0:20:00 drive 2 mounts C"]
 }
 
+test "a tape isn't loaded until the drive that had it has put it back" {
+  expect play(samples.handover()).decisions[4..] == [
+    "0:10:00 drive 1 mounts C",
+    "0:10:01 drive 2 mounts A",
+    "0:15:36 drive 1 reads c1",
+    "0:15:36 drive 2 reads a1",
+  ]
+}
+
 test "a file that everyone has canceled isn't fetched" {
   events: List<Str> = ["0:00 request ann a1", "0:00 request bo b1", "0:01 cancel bo b1"]
   expect order(play(Sample { events })) == "A a1"

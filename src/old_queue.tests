@@ -33,6 +33,15 @@ test "a request whose tape is busy is passed over, and doesn't get a second driv
   ]
 }
 
+test "a tape isn't loaded until the drive that had it has put it back" {
+  expect play(samples.handover()).decisions[4..] == [
+    "0:10:00 drive 1 mounts C",
+    "0:10:01 drive 2 mounts A",
+    "0:15:36 drive 1 reads c1",
+    "0:15:36 drive 2 reads a1",
+  ]
+}
+
 test "nothing overtakes a request that's waiting for room" {
   played = play(Sample {
     disk: "30G",

@@ -10,6 +10,7 @@ const catalog = """
   file a2 A 10G 10G
   file a3 A 20G 10G
   file a4 A 30G 10G
+  file a_far A 9T 10G
   file b1 B 0 10G
   file b2 B 10G 10G
   file b3 B 20G 10G
@@ -20,6 +21,19 @@ const catalog = """
 
 pub data Sample { drives: Int = 1, disk: Str = "1T", keep: Str = "10m", events: List<Str> }
 pub data Transcript { decisions: List<Text>, outcomes: List<Text> }
+
+// At 0:10 drive 1 changes from A to C. It rewinds A from `a_far` until 0:13:06, and A is back in
+// its slot at 0:14:06. Meanwhile drive 2 is given A, for Di.
+pub fn handover() -> Sample {
+  events: List<Str> = [
+    "0:00 request ann a_far",
+    "0:06 request bo b1",
+    "0:10 request cy c1",
+    "0:10:01 request di a1",
+  ]
+
+  Sample { drives: 2, events }
+}
 
 pub fn Sample.text(self) -> Text {
   "drives {@drives}\ndisk {@disk}\nkeep {@keep}\n{catalog}\n{@events.join("\n")}"
