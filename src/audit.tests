@@ -7,6 +7,7 @@ import ./new_queue { Policy }
 import ./old_queue
 import ./run { Decision, Outcome, Run }
 import ./scenes { Read, Scene }
+import ./timing { Timing }
 import ./workloads { pick, random_history }
 
 // The old queue has no policy.
@@ -28,6 +29,9 @@ fn expect_safe(scene: Scene, decision: Decision) {
     }
     :read(file) => {
       expect drive.tape == file.tape and scene.waiting.any(request => request.file == file)
+
+      // The tape has had time to get here from the last drive that had it.
+      expect scene.now >= (scene.put_back_at.get(file.tape) else 0) + Timing.load_time()
       expect not scene.on_disk().has(file)
       expect file.size <= scene.free_room()
     }

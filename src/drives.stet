@@ -3,13 +3,44 @@ import ./history { File, TapeId }
 import ./timing { Timing }
 import ./units { Seconds }
 
-// A busy drive already shows the tape and the head position that its job will leave it with.
-pub data Drive { tape: TapeId? = none, head: Int = 0, loaded_at: Seconds = 0, idle_at: Seconds = 0 }
+// A tape's time in a drive, from when the robot takes it out of its slot until it's back there.
+pub data Stay { tape: TapeId, fetched_at: Seconds, returned_at: Seconds }
+
+// A busy drive already shows the tape and the head position that its job will leave it with. During
+// a mount, it may still have the tape of its `last_stay`.
+pub data Drive {
+  tape: TapeId? = none,
+  head: Int = 0,
+  fetched_at: Seconds = 0,
+  loaded_at: Seconds = 0,
+  idle_at: Seconds = 0,
+  last_stay: Stay? = none,
+}
 
 pub fn Drive.is_idle(self, now: Seconds) -> Bool { @idle_at <= now }
 
+spec fn Drive.has(self, tape: TapeId, at: Int) -> Bool {
+  (@tape == tape and @fetched_at <= at)
+    or (@last_stay is some(stay) and stay.tape == tape and stay.fetched_at <= at < stay.returned_at)
+}
+
 pub type Drives { pub readonly all: List<Drive> }
-  // **A tape is never in two drives.**
+  // **A tape is never in two drives,** even while it's being loaded or unloaded.
+  claim every i in 0..@all.size {
+    every j in 0..@all.size {
+      every tape: TapeId, at: Int {
+        i == j or not (@all[i].has(tape, at) and @all[j].has(tape, at))
+      }
+    }
+  }
+
+  // A drive has one tape at a time. So a stay is over before the next mount, which forgets it.
+  claim every drive in @all {
+    drive.fetched_at <= drive.loaded_at <= drive.idle_at
+      and if drive.last_stay is some(stay) { stay.returned_at <= drive.fetched_at }
+  }
+
+  // Nor is a tape given to two drives.
   claim every i in 0..@all.size {
     every j in 0..@all.size {
       i == j or @all[i].tape is none or @all[i].tape != @all[j].tape
@@ -19,7 +50,7 @@ pub type Drives { pub readonly all: List<Drive> }
   // Only a mount changes a drive's tape, or when it was loaded, so nothing else renews a turn.
   claim every method except [mount] {
     @all.size == old @all.size and every i, drive in old @all {
-      @all[i].tape == drive.tape and @all[i].loaded_at == drive.loaded_at
+      @all[i] == Drive { ..drive, head: @all[i].head, idle_at: @all[i].idle_at }
     }
   }
 
@@ -39,19 +70,33 @@ pub fn Drives.mount(edit self, index: Size, tape: TapeId, now: Seconds) {
   // The tape's turn begins when the C module says that it has been loaded.
   claim @all[index].loaded_at == @all[index].idle_at
   claim any Timing.load_time() returned load {
-    if (old @all)[index].tape is none {
-      @all[index].loaded_at == now + load
-    } else {
-      any Timing.unload_time(head) returned unload {
-        head == (old @all)[index].head and @all[index].loaded_at == now + unload + load
-      }
+    @all[index].loaded_at == @all[index].fetched_at + load
+  }
+
+  // The old tape stays for as long as the C module says that it takes to unload.
+  claim match (old @all)[index].tape {
+    none => @all[index].last_stay is none
+    some(unloaded) => any Timing.unload_time(head) returned unload {
+      head == (old @all)[index].head
+        and @all[index].last_stay is some(stay)
+        and stay.tape == unloaded
+        and stay.fetched_at == (old @all)[index].fetched_at
+        and stay.returned_at == now + unload
     }
   }
 
+  claim @all[index].fetched_at == (@all[index].last_stay?.returned_at else now)
+
   drive = @all[index]
-  unload_time = if drive.tape is none { 0 } else { Timing.unload_time(drive.head) }
-  loaded_at = now + unload_time + Timing.load_time()
-  @all[index] = Drive { tape, head: 0, loaded_at, idle_at: loaded_at }
+  last_stay = drive.tape.map(unloaded => Stay {
+    tape: unloaded,
+    fetched_at: drive.fetched_at,
+    returned_at: now + Timing.unload_time(drive.head),
+  })
+
+  fetched_at = last_stay?.returned_at else now
+  loaded_at = fetched_at + Timing.load_time()
+  @all[index] = Drive { tape, head: 0, fetched_at, loaded_at, idle_at: loaded_at, last_stay }
 }
 
 // Returns when the read will end.

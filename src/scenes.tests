@@ -12,8 +12,9 @@ pub data Scene {
   site: Site,
   drives: List<Drive>,
   now: Int = 0,
-  reads: List<Read> = [],     // all that have started so far
-  waiting: List<Event> = [],  // oldest first, including those whose file is being read
+  reads: List<Read> = [],                 // all that have started so far
+  waiting: List<Event> = [],              // oldest first, including those whose file is being read
+  put_back_at: Map<TapeId, Int> = Map(),  // when each tape's latest unloading ends
 }
 
 pub fn Scene.on_disk(self) -> List<File> {
@@ -69,6 +70,7 @@ fn Scene.start(edit self, decision: Decision) {
   match decision.action {
     :mount(tape) => {
       unload_time = if drive.tape is none { 0 } else { Timing.unload_time(drive.head) }
+      if drive.tape is some(unloaded) { @put_back_at[unloaded] = @now + unload_time }
       loaded_at = @now + unload_time + Timing.load_time()
       drive = Drive { tape, loaded_at, busy_until: loaded_at }
     }
