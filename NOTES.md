@@ -26,6 +26,8 @@
 - Within one second, reads finish, then files expire, then the history's lines apply, and then the
   drives get work.
 - Drives start empty, and a tape stays in until its drive is needed. Every mount is a tape change.
+- A tape that's being unloaded may be given to another drive at once. That drive unloads its own tape,
+  and then waits until the new one is back in its slot.
 - Two decisions differ if their time, drive or job does. The order of those in one second doesn't
   matter, and the report numbers the ones that both queues made first.
 - The old queue passes over a request whose tape is busy, but lets nothing overtake one that's waiting

@@ -54,7 +54,7 @@ before any request, and a file before its own. NOTES.md has the finer rules.
 ## What's proved
 These hold all through the new queue's run, for any history that the parser accepts, and whatever times
 the C code returns:
-- A tape is never in two drives.
+- A tape is never in two drives, even while it's being loaded or unloaded.
 - A read starts only in an idle drive that has its tape, and when its file has room on disk. The file
   holds that room until `keep` after the end of its read, and no longer.
 - While an overdue request needs a mount, any mount is for a request at least as old. So is any read

@@ -62,7 +62,26 @@ pub fn Drives.holds(self, tape: TapeId) -> Bool {
   @all.any(drive => drive.tape == tape)
 }
 
-// Unloads the drive's tape, if it has one, and loads the new one.
+// The first time, no sooner than `from`, at which no drive is still unloading the tape.
+fn Drives.in_slot_from(self, tape: TapeId, from: Seconds) -> Seconds {
+  claim result >= from and every drive in @all {
+    if drive.last_stay is some(stay) and stay.tape == tape { stay.returned_at <= result }
+  }
+
+  claim result == from or any drive in @all {
+    drive.last_stay is some(stay) and stay.tape == tape and stay.returned_at == result
+  }
+
+  var at = from
+  for drive in @all {
+    if drive.last_stay is some(stay) and stay.tape == tape { at = max(at, stay.returned_at) }
+  }
+
+  at
+}
+
+// Unloads the drive's tape, if it has one, and loads the new one. In between, it waits for any
+// other drive that's still unloading that.
 pub fn Drives.mount(edit self, index: Size, tape: TapeId, now: Seconds) {
   proved require index < @all.size and @all[index].is_idle(now) and not @holds(tape)
   claim @all == (old @all).with_item_at(index, @all[index]) and @all[index].tape == tape
@@ -85,7 +104,14 @@ pub fn Drives.mount(edit self, index: Size, tape: TapeId, now: Seconds) {
     }
   }
 
+  // The new one is fetched as soon as this drive is empty and the tape is back in its slot.
+  claim @all[index].fetched_at >= now
   claim @all[index].fetched_at == (@all[index].last_stay?.returned_at else now)
+    or any other in old @all {
+      other.last_stay is some(stay)
+        and stay.tape == tape
+        and stay.returned_at == @all[index].fetched_at
+    }
 
   drive = @all[index]
   last_stay = drive.tape.map(unloaded => Stay {
@@ -94,7 +120,7 @@ pub fn Drives.mount(edit self, index: Size, tape: TapeId, now: Seconds) {
     returned_at: now + Timing.unload_time(drive.head),
   })
 
-  fetched_at = last_stay?.returned_at else now
+  fetched_at = @in_slot_from(tape, last_stay?.returned_at else now)
   loaded_at = fetched_at + Timing.load_time()
   @all[index] = Drive { tape, head: 0, fetched_at, loaded_at, idle_at: loaded_at, last_stay }
 }

@@ -71,7 +71,7 @@ fn Scene.start(edit self, decision: Decision) {
     :mount(tape) => {
       unload_time = if drive.tape is none { 0 } else { Timing.unload_time(drive.head) }
       if drive.tape is some(unloaded) { @put_back_at[unloaded] = @now + unload_time }
-      loaded_at = @now + unload_time + Timing.load_time()
+      loaded_at = max(@now + unload_time, @put_back_at.get(tape) else 0) + Timing.load_time()
       drive = Drive { tape, loaded_at, busy_until: loaded_at }
     }
     :read(file) => {

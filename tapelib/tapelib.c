@@ -11,6 +11,8 @@ struct drive {
     tl_id reading;  /* a file, or NONE */
     tl_bytes head;  /* where the current job will leave it */
     tl_time idle_at;
+    tl_id unloaded;  /* the tape it had before, or NONE */
+    tl_time returned_at;  /* when that one is back in its slot */
 };
 
 struct request {
@@ -69,9 +71,19 @@ static void retire(struct tl_library *lib, tl_id file, tl_id user,
 
 static void start_mount(struct tl_library *lib, struct drive *d, tl_id tape)
 {
-    d->idle_at = lib->now + tl_load_time();
-    if (d->tape != NONE)
-        d->idle_at += tl_unload_time(d->head);
+    tl_time fetch_at = lib->now;
+    struct drive *other;
+
+    if (d->tape != NONE) {
+        fetch_at += tl_unload_time(d->head);
+        d->unloaded = d->tape;
+        d->returned_at = fetch_at;
+    }
+    /* Another drive may still be unloading the tape. */
+    for (other = lib->drives; other < lib->drives_end; other++)
+        if (other->unloaded == tape && other->returned_at > fetch_at)
+            fetch_at = other->returned_at;
+    d->idle_at = fetch_at + tl_load_time();
     d->tape = tape;
     d->head = 0;
     lib->hooks.mount(lib->hooks.arg, lib->now, d - lib->drives, tape);
@@ -200,7 +212,7 @@ struct tl_library *tl_open(const struct tl_config *config, const struct tl_hooks
     lib->drives = xcalloc(config->ndrives, sizeof *lib->drives);
     lib->drives_end = lib->drives + config->ndrives;
     for (d = lib->drives; d < lib->drives_end; d++)
-        d->tape = d->reading = NONE;
+        d->tape = d->unloaded = d->reading = NONE;
     lib->pending_end = &lib->pending;
     lib->slots = xcalloc(config->nfiles, sizeof *lib->slots);
     lib->expiring_end = &lib->expiring;
