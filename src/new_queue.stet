@@ -257,6 +257,7 @@ fn choose_read(state: Library, policy: Policy, overdue: Size?) -> Decision? {
   urgent = ahead_of_overdue[..urgent_count]
   room = Room.new(state, policy)
   for index, drive in state.drives.all {
+    // A drive is only passed over if it has nothing that it may read.
     invariant every earlier in state.drives.all[..index] {
       has_nothing_to_read(state, policy, earlier, state.now)
     }
