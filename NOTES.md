@@ -6,6 +6,23 @@
   (`--turn`). An idle drive is available once it has nothing it may read in that turn, and nobody
   who asked earlier still needs its tape. `--turn 0s` gives the strictest reading.
 - **When is a request overdue?** The spec gives no figure. It's once it has waited `--overdue`.
+- **Should a drive that's waiting for disk room give up its tape?** In the new queue it only does for an
+  older request that's overdue. So a 1G file that fits can wait 4 hours beside an idle drive, because
+  of a later request that doesn't fit, where the old queue takes 5 minutes. Giving the tape up would
+  cost more tape changes.
+- **Should room be held for every overdue request?** It's only held for the oldest. A newer read can
+  take the room that the second oldest needs, which then waits as long as `keep`. Holding room for
+  all of them would leave more of the disk unused.
+- **Should a batch be the largest that fits?** It's sized in the order of asking. With 30G free, a tape
+  that's wanted for one 30G file and then three 10G files counts as one request, and loses to a tape
+  with two. Counting small files first would favor them over large ones.
+- **Is it a difference if the queues only swap drives?** It is now, so mounting A and B in the same second
+  differs from mounting B and A, though no wait changes. That can hide a later difference that matters.
+- **Are `Ann` and `ann` one researcher?** Names are compared byte for byte, so they're two, as are the
+  two ways to encode the ö in Björn. A cancel under the other spelling does nothing, and only shows as
+  a row with no requests. Merging them could let one person cancel for another.
+- **How large can a backlog get?** README.md gives the times, which grow with its square. Much more than
+  100,000 waiting requests would need a list for each tape, in both queues.
 
 ## Rules that must always hold
 1. A tape is never in two drives.

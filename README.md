@@ -4,9 +4,9 @@ Runs a history of requests for climate files through two recall queues for a tap
 the first decision on which they differ, their tape changes and each researcher's waiting time.
 
 - **The old queue** is part of the C model in tapelib/. It takes requests as they came.
-- **The new queue** (src/new_queue.stet) keeps that model's timing. It mounts the tape that serves the
-  most requests with the disk space there is, and reads it in one sweep. Overdue requests get the
-  next available mount, and disk space is held for the oldest.
+- **The new queue** (src/new_queue.stet) keeps that model's timing. It mounts the tape with the largest
+  batch of requests that fit on the disk, taken in the order they were asked for, and reads it in one
+  sweep. Overdue requests get the next available mount, and disk space is held for the oldest.
 
 ## Running it
 `stet build` writes tmp/main, and needs a C compiler. Keep the folder main.foreign beside the program.
@@ -60,8 +60,8 @@ the C code returns:
 - While an overdue request needs a mount, any mount is for a request at least as old. So is any read
   that starts after its tape's turn. A turn begins when the tape's mount ends, and nothing else renews it.
 - A tape that someone needs is only unloaded for an overdue request that's ahead of theirs.
-- No second passes in which an idle drive could have read a file or mounted a tape, by the rules in
-  NOTES.md. That includes the second in which a request becomes overdue.
+- A drive is never left idle when the rules in NOTES.md give it work, even in the second that a request
+  becomes overdue. Those rules do let it sit idle while a file on its tape waits for room.
 - Once the oldest queued request is overdue, no other read takes the room that it needs.
 - The run never ends with someone still waiting. Each request ends just once: it's served, no sooner
   than its file has been read, or it's canceled by its own researcher's cancel of that file.
@@ -69,11 +69,11 @@ the C code returns:
   disk alone.
 
 The comparison is proved too: it finds a difference just when one queue made a decision that the other
-didn't, and it's the earliest of those.
+didn't, and it's the earliest of those. The decision's number in the report is only tested.
 
 **The proofs don't show that a run finishes.** They allow one that goes on forever, or that stops at one
-of the checks made at run time: that sums don't overflow, that the clock moves forward, and that each
-time from the C code is at least a second.
+of the checks made at run time: that sums don't overflow, that the clock moves forward, that decisions
+are in order of time, and that each time from the C code is at least a second.
 
 ## What's only tested
 - That runs finish, and that a request is served in the very second that its file is ready.
@@ -89,6 +89,6 @@ On random histories:
 - The new library must match the C one exactly when given the old queue's choices.
 - The printed report must match figures that are worked out separately.
 
-A million requests take 4 to 30 seconds and 250 to 350 MB, depending on the machine and the history.
-Each decision scans the backlog, so time grows with its square: 30,000 requests that arrive at once take
-1 to 3 seconds.
+A million requests take 4 to 30 seconds and 250 to 350 MB, as long as the backlog stays small. Each
+decision scans the backlog, so time grows with its square: 30,000 requests that arrive at once take
+1 to 3 seconds, and 100,000 take nearly a minute.
