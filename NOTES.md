@@ -1,28 +1,7 @@
 # Notes
 
 ## Open questions
-- **When is a mount "available" to an overdue request?** If a drive had to change tapes after every
-  read, a backlog would undo all batching and never clear. So a newly mounted tape gets a turn
-  (`--turn`). An idle drive is available once it has nothing it may read in that turn, and nobody
-  who asked earlier still needs its tape. `--turn 0s` gives the strictest reading.
-- **When is a request overdue?** The spec gives no figure. It's once it has waited `--overdue`.
-- **Should a drive that's waiting for disk room give up its tape?** In the new queue it only does for an
-  older request that's overdue. So a 1G file that fits can wait 4 hours beside an idle drive, because
-  of a later request that doesn't fit, where the old queue takes 5 minutes. Giving the tape up would
-  cost more tape changes.
-- **Should room be held for every overdue request?** It's only held for the oldest. A newer read can
-  take the room that the second oldest needs, which then waits as long as `keep`. Holding room for
-  all of them would leave more of the disk unused.
-- **Should a batch be the largest that fits?** It's sized in the order of asking. With 30G free, a tape
-  that's wanted for one 30G file and then three 10G files counts as one request, and loses to a tape
-  with two. Counting small files first would favor them over large ones.
-- **Is it a difference if the queues only swap drives?** It is now, so mounting A and B in the same second
-  differs from mounting B and A, though no wait changes. That can hide a later difference that matters.
-- **Are `Ann` and `ann` one researcher?** Names are compared byte for byte, so they're two, as are the
-  two ways to encode the ö in Björn. A cancel under the other spelling does nothing, and only shows as
-  a row with no requests. Merging them could let one person cancel for another.
-- **How large can a backlog get?** README.md gives the times, which grow with its square. Much more than
-  100,000 waiting requests would need a list for each tape, in both queues.
+None.
 
 ## Rules that must always hold
 1. A tape is never in two drives.
@@ -31,8 +10,19 @@
 4. Canceling my request never cancels anyone else's request for the same file.
 5. If I don't cancel, I get my file.
 6. Both queues face the same library and the same timing, so any difference comes from their choices.
+7. In the new queue, unless an overdue request needs a mount, no drive sits idle while a file on a shelved
+   tape is wanted and has room, except a drive whose own tape an overdue request needs.
+8. In the new queue, a tape that an overdue request needs is only ever unloaded for an overdue request
+   that's ahead of it.
+9. If the report says that the queues made the same decisions, then every wait and the count of tape
+   changes are the same in both.
 
 ## Other rules
+- A request is overdue once it has waited `--overdue`, which is 4h by default.
+- A newly mounted tape gets a turn (`--turn`, 30m by default), so that a backlog can't undo all batching.
+  An idle drive is available to an overdue request once it has nothing it may read in that turn, and
+  nobody who asked earlier still needs its tape.
+- Room is held for the oldest overdue request alone. A newer read may take what the second oldest needs.
 - A file takes up disk room from the start of its read until `keep` after the end. Asking for it in
   that time doesn't extend its stay. A request joins a read under way, or is served at once if it's over.
 - Each request line counts as a request. A cancel withdraws all of that researcher's waiting requests
@@ -45,17 +35,29 @@
 - Drives start empty, and a tape stays in until its drive is needed. Every mount is a tape change.
 - A tape that's being unloaded may be given to another drive at once. That drive unloads its own tape,
   and then waits until the new one is back in its slot.
-- Two decisions differ if their time, drive or job does. The order of those in one second doesn't
-  matter, and the report numbers the ones that both queues made first.
+- Which drive does a job is no difference. Two reads are the same decision if they start in the same
+  second and read the same file. Two mounts are if they start in the same second, mount the same tape,
+  and either unload the same tape or both use an empty drive.
+- The order of the decisions in one second doesn't matter, and the report numbers the ones that both
+  queues made first.
+- The report gives the drive that each queue used. A mount that unloads a tape is shown as
+  `0:10:00 drive 1 mounts T3 in place of T1`, and one in an empty drive as `0:10:00 drive 1 mounts T3`.
 - The old queue passes over a request whose tape is busy, but lets nothing overtake one that's waiting
   for disk room.
 - The new queue sizes a tape's batch by taking its files in the order they were asked for, and skipping
   those that no longer fit on the disk. Of equal batches, the one with the oldest request goes first.
 - It sweeps forward from the head, and then goes back to the first file. After a tape's turn, its
   overdue requests are read before its others.
-- It unloads a tape that nobody needs before one that somebody does, and then the one idle longest.
-- In the new queue, a drive that's waiting for room keeps its tape, unless an older request is overdue.
-  An overdue request's tape is mounted even if its file has no room yet.
+- It uses a drive that's empty, or whose tape nobody needs, before one whose tape somebody does. Then it's
+  the one idle longest, and then the lowest numbered.
+- It only unloads a needed tape in two ways. One is for an overdue request that's ahead of all who need
+  it. An overdue request's tape is mounted even if its file has no room yet.
+- The other is for a batch that fits on the disk, if the tape is needed only for files that have no room
+  now, and none of its requests is overdue. Room that's held counts as taken. It doesn't matter who asked
+  first, or whether the tape's turn is over.
+- The requests for an unloaded tape keep their places and their ages, and it's mounted again like any other.
+- Names are compared byte for byte, so `Ann` and `ann` are two researchers, and neither cancels for the other.
+- Time may grow with the square of the backlog. The times that README.md gives are acceptable.
 - A history is refused if files overlap on a tape, a file is empty, or a requested one is larger than
   the disk. Sizes go up to 1000P and times to a million hours, so that the C code can't overflow.
 - Lines end in LF or CR LF. Any other line break in the middle of a line is refused, even in a comment.
