@@ -114,8 +114,14 @@ fn Backlog.readable(self, drive: Drive) -> List<Event> {
   allowed.filter(request => drive.tape == request.file.tape and @fits(request.file))
 }
 
+// An overdue request can take a tape out from under those who came after it. A batch can take one
+// from those whose files have no room, unless one of them is overdue.
 fn Backlog.is_available(self, drive: Drive) -> Bool {
-  drive.busy_until <= @scene.now
-    and @readable(drive).is_empty()
-    and @ahead().all(request => drive.tape != request.file.tape)
+  if drive.busy_until > @scene.now or not @readable(drive).is_empty() { return false }
+  if @owed_mount() is not none {
+    return @ahead().all(request => drive.tape != request.file.tape)
+  }
+
+  waiting = @queue.filter(request => drive.tape == request.file.tape)
+  waiting.all(request => not @fits(request.file) and not @is_overdue(request))
 }

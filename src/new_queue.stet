@@ -303,8 +303,12 @@ fn mount_for_overdue(state: Library, position: Size) -> Decision? {
   Decision { at: state.now, drive, action: :mount(queue[position].file.tape) }
 }
 
+// No drive has anything to read by now, so an idle one whose tape is needed is waiting for room.
+// If there's no other, it gives up that tape, unless an overdue request needs it.
 fn mount_for_batch(state: Library, policy: Policy) -> Decision? {
-  drive = try spare_drive(state, state.requests.queue)
+  queue = state.requests.queue
+  overdue_count = queue.partition_point(request => policy.deadline(request) <= state.now)
+  drive = spare_drive(state, queue) else try spare_drive(state, queue[..overdue_count])
   tape = try best_batch(state, Room.new(state, policy))
   Decision { at: state.now, drive, action: :mount(tape) }
 }

@@ -176,3 +176,60 @@ test "after its turn, a tape's overdue request doesn't wait for the rest of the 
   expect order(play(sample, overdue: 2m)) == "A a1 a2 a4"
   expect order(play(sample, overdue: 2m, turn: 40s)) == "A a1 a4 a2"
 }
+
+// In these, a1 leaves no room for a 30G file until it expires at 0:12:10.
+test "a drive that's waiting for room gives up its tape, whoever asked first and in any turn" {
+  (first, second) = each(("bo b1", "cy a_big"), ("cy a_big", "bo b1"))
+  events: List<Text> = ["0:00 request ann a1", "0:01 request {first}", "0:02 request {second}"]
+  played = play(Sample { disk: "30G", events: events.map(event => event[..]) }, turn: each(0s, 30m))
+
+  expect order(played) == "A a1 B b1 A a_big" and played.decisions[2].starts_with("0:02:10")
+}
+
+test "a drive keeps its tape if the other file has no room either" {
+  events: List<Str> = ["0:00 request ann a1", "0:01 request bo big", "0:02 request cy a_big"]
+  expect order(play(Sample { disk: "30G", events })) == "A a1 a_big D big"
+}
+
+// Drive 1 is busy with `a_far` until 0:05:15, and Ann's a1 is the oldest request in the queue.
+// Drive 2 is idle from 0:02:50, with tape B. By then 30G of the disk is in use.
+fn beside_a_busy_drive(disk: Str, later: List<Str>) -> Sample {
+  events: List<Str> = [
+    "0:00 request ann a_far",
+    "0:00 request bo b1",
+    "0:00:01 request bo b2",
+    "0:02 request ann a1",
+  ]
+
+  Sample { drives: 2, disk, events: events + later }
+}
+
+test "a drive keeps its tape from the second that a request for it is overdue" {
+  // Cy's file fits, even beside the room that's held for Ann's.
+  sample = beside_a_busy_drive("50G", ["0:02 request bo b_big", "0:04 request cy c1"])
+
+  expect play(sample, overdue: 121s).decisions[5] == "0:04:00 drive 2 mounts C"
+  expect play(sample, overdue: 120s).decisions[5] == "0:05:15 drive 1 reads a1"
+}
+
+test "a drive gives up its tape if the room that it needs is held for the oldest request" {
+  sample = beside_a_busy_drive("60G", ["0:04 request bo b_big", "0:04 request cy c1"])
+
+  expect play(sample, overdue: 121s).decisions[5] == "0:04:00 drive 2 reads b_big"
+  expect play(sample, overdue: 120s).decisions[5] == "0:04:00 drive 2 mounts C"
+}
+
+test "of the drives waiting for room, the one idle longest gives up its tape, or else the first" {
+  (asks, chosen) = each(("0:00 request ann a1", 1), ("0:00 request ann a2", 2))
+  events: List<Str> = [
+    asks,
+    "0:00 request bo b1",
+    "0:05 request ann a_big",
+    "0:05 request bo b_big",
+    "0:06 request cy c1",
+  ]
+
+  // Winding to a2 keeps drive 1 busy 6 seconds longer than drive 2.
+  played = play(Sample { drives: 2, disk: "30G", events })
+  expect played.decisions[4] == "0:06:00 drive {chosen} mounts C"
+}

@@ -17,6 +17,8 @@ const catalog = """
   file c1 C 0 10G
   file c2 C 10G 10G
   file big D 0 30G
+  file a_big A 40G 30G
+  file b_big B 30G 30G
   """
 
 pub data Sample { drives: Int = 1, disk: Str = "1T", keep: Str = "10m", events: List<Str> }
