@@ -24,7 +24,8 @@ fn expect_safe(scene: Scene, decision: Decision) {
   drive = scene.drives[decision.drive]
   expect drive.busy_until <= scene.now
   match decision.action {
-    :mount(tape) => {
+    :mount(tape, unloaded) => {
+      expect unloaded == drive.tape
       expect scene.is_shelved(tape) and scene.waiting.any(request => request.file.tape == tape)
     }
     :read(file) => {

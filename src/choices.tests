@@ -16,7 +16,7 @@ pub fn Backlog.new(scene: Scene, policy: Policy) -> Backlog {
 pub fn Backlog.expect_right(self, choice: Decision?) {
   decision = choice else return @expect_nothing_to_do()
   match decision.action {
-    :mount(tape) => {
+    :mount(tape, _) => {
       @expect_right_drive(decision.drive)
       @expect_right_tape(tape)
     }

@@ -123,7 +123,8 @@ pub spec fn Library.is_stalled(self) -> Bool {
 pub spec fn Library.allows(self, decision: Decision) -> Bool {
   drive = @drives.all.get(decision.drive) else return false
   is_safe = match decision.action {
-    :mount(tape) => every other in @drives.all { other.tape != tape }
+    :mount(tape, unloaded) => unloaded == drive.tape
+      and every other in @drives.all { other.tape != tape }
     // **A read starts only when its file has room on disk.**
     :read(file) => drive.tape == file.tape
       and @disk.used + file.size <= @disk.size
@@ -148,7 +149,7 @@ pub fn Library.start(edit self, decision: Decision) {
   claim @drives.all.size == old @drives.all.size
   claim every index, drive in old @drives.all {
     @drives.all[index].loaded_at
-      == if index == decision.drive and decision.action is :mount(_) {
+      == if index == decision.drive and decision.action is :mount(_, _) {
         @drives.all[index].idle_at
       } else {
         drive.loaded_at
@@ -156,7 +157,7 @@ pub fn Library.start(edit self, decision: Decision) {
   }
 
   match decision.action {
-    :mount(tape) => @drives.mount(decision.drive, tape, @now)
+    :mount(tape, _) => @drives.mount(decision.drive, tape, @now)
     :read(file) => {
       ready_at = @drives.read(decision.drive, file, @now)
       @disk.admit(file, ready_at)

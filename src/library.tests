@@ -16,7 +16,7 @@ fn first_come_first_served(library: Library) -> Decision? {
     return Decision {
       at,
       drive,
-      action: if holder is none { :mount(file.tape) } else { :read(file) },
+      action: if holder is none { :mount(file.tape, all[drive].tape) } else { :read(file) },
     }
   }
 

@@ -20,7 +20,7 @@ fn interleaved() -> Text {
 
 const interleaved_report = """
   The queues first differ at decision 3:
-    old  0:02:10 drive 1 mounts B
+    old  0:02:10 drive 1 mounts B in place of A
     new  0:02:10 drive 1 reads a2
 
                          Old      New

@@ -101,7 +101,7 @@ spec fn is_fair_to(overdue: Request, state: Library, policy: Policy, choice: Dec
 
   drive = state.drives.all.get(decision.drive) else return false
   match decision.action {
-    :mount(tape) => any other in queue {
+    :mount(tape, _) => any other in queue {
       other.asked_at <= overdue.asked_at and other.file.tape == tape
     }
     :read(file) => state.now < drive.loaded_at + policy.turn
@@ -111,7 +111,7 @@ spec fn is_fair_to(overdue: Request, state: Library, policy: Policy, choice: Dec
 
 // A tape that someone needs is only unloaded for an overdue request that's ahead of theirs.
 spec fn unloads_fairly(state: Library, policy: Policy, decision: Decision) -> Bool {
-  :mount(tape) = decision.action else return true
+  :mount(tape, _) = decision.action else return true
   drive = state.drives.all.get(decision.drive) else return false
   queue = state.requests.queue
   every position, request in queue {
@@ -300,7 +300,7 @@ fn next_on_tape(drive: Drive, requests: [Request], room: Room) -> File? {
 fn mount_for_overdue(state: Library, position: Size) -> Decision? {
   queue = state.requests.queue
   drive = spare_drive(state, queue) else try spare_drive(state, queue[..position])
-  Decision { at: state.now, drive, action: :mount(queue[position].file.tape) }
+  mount_in(state, drive, queue[position].file.tape)
 }
 
 // No drive has anything to read by now, so an idle one whose tape is needed is waiting for room.
@@ -310,7 +310,11 @@ fn mount_for_batch(state: Library, policy: Policy) -> Decision? {
   overdue_count = queue.partition_point(request => policy.deadline(request) <= state.now)
   drive = spare_drive(state, queue) else try spare_drive(state, queue[..overdue_count])
   tape = try best_batch(state, Room.new(state, policy))
-  Decision { at: state.now, drive, action: :mount(tape) }
+  mount_in(state, drive, tape)
+}
+
+fn mount_in(state: Library, drive: Size, tape: TapeId) -> Decision {
+  Decision { at: state.now, drive, action: :mount(tape, state.drives.all[drive].tape) }
 }
 
 // Finds an idle drive whose tape none of these requests need. As in the old queue, it's the one

@@ -8,7 +8,7 @@ fn play(sample: Sample, overdue: Period = 4h, turn: Period = 30m) -> Transcript 
 
 // The tapes mounted and the files read, in order.
 fn order(played: Transcript) -> Text {
-  played.decisions.filter_map(decision => decision.words().last()).join(" ")
+  played.decisions.filter_map(decision => decision.words().get(4)).join(" ")
 }
 
 test "the tape that serves the most requests goes first, and is read in one pass" {
@@ -19,7 +19,7 @@ test "the tape that serves the most requests goes first, and is read in one pass
     "0:00:00 drive 1 mounts A",
     "0:01:30 drive 1 reads a1",
     "0:02:10 drive 1 reads a3",
-    "0:02:56 drive 1 mounts B",
+    "0:02:56 drive 1 mounts B in place of A",
     "0:05:32 drive 1 reads b1",
   ]
 }
@@ -63,14 +63,17 @@ test "empty drives are filled first, and then the one that has been idle longest
     ],
   })
 
-  expect played.decisions.filter(decision => decision.contains("mounts"))
-    == ["0:00:00 drive 1 mounts A", "0:05:00 drive 2 mounts B", "0:20:00 drive 2 mounts C"]
+  expect played.decisions.filter(decision => decision.contains("mounts")) == [
+    "0:00:00 drive 1 mounts A",
+    "0:05:00 drive 2 mounts B",
+    "0:20:00 drive 2 mounts C in place of B",
+  ]
 }
 
 test "a tape isn't loaded until the drive that had it has put it back" {
   expect play(samples.handover()).decisions[4..] == [
-    "0:10:00 drive 1 mounts C",
-    "0:10:01 drive 2 mounts A",
+    "0:10:00 drive 1 mounts C in place of A",
+    "0:10:01 drive 2 mounts A in place of B",
     "0:15:36 drive 1 reads c1",
     "0:15:36 drive 2 reads a1",
   ]
@@ -136,7 +139,7 @@ test "a drive that's waiting for room is given up the moment an older request is
     ],
   }
 
-  expect play(sample, overdue: 5m).decisions[3] == "0:05:00 drive 1 mounts B"
+  expect play(sample, overdue: 5m).decisions[3] == "0:05:00 drive 1 mounts B in place of A"
 }
 
 test "small files stop taking the disk's room once a large one is overdue" {
@@ -208,7 +211,7 @@ test "a drive keeps its tape from the second that a request for it is overdue" {
   // Cy's file fits, even beside the room that's held for Ann's.
   sample = beside_a_busy_drive("50G", ["0:02 request bo b_big", "0:04 request cy c1"])
 
-  expect play(sample, overdue: 121s).decisions[5] == "0:04:00 drive 2 mounts C"
+  expect play(sample, overdue: 121s).decisions[5] == "0:04:00 drive 2 mounts C in place of B"
   expect play(sample, overdue: 120s).decisions[5] == "0:05:15 drive 1 reads a1"
 }
 
@@ -216,11 +219,11 @@ test "a drive gives up its tape if the room that it needs is held for the oldest
   sample = beside_a_busy_drive("60G", ["0:04 request bo b_big", "0:04 request cy c1"])
 
   expect play(sample, overdue: 121s).decisions[5] == "0:04:00 drive 2 reads b_big"
-  expect play(sample, overdue: 120s).decisions[5] == "0:04:00 drive 2 mounts C"
+  expect play(sample, overdue: 120s).decisions[5] == "0:04:00 drive 2 mounts C in place of B"
 }
 
 test "of the drives waiting for room, the one idle longest gives up its tape, or else the first" {
-  (asks, chosen) = each(("0:00 request ann a1", 1), ("0:00 request ann a2", 2))
+  (asks, drive, tape) = each(("0:00 request ann a1", 1, "A"), ("0:00 request ann a2", 2, "B"))
   events: List<Str> = [
     asks,
     "0:00 request bo b1",
@@ -231,5 +234,5 @@ test "of the drives waiting for room, the one idle longest gives up its tape, or
 
   // Winding to a2 keeps drive 1 busy 6 seconds longer than drive 2.
   played = play(Sample { drives: 2, disk: "30G", events })
-  expect played.decisions[4] == "0:06:00 drive {chosen} mounts C"
+  expect played.decisions[4] == "0:06:00 drive {drive} mounts C in place of {tape}"
 }

@@ -14,8 +14,10 @@ static void record_outcome(Run *run, tl_time at, tl_id ticket, Ending ending) {
   stet_push(&run->outcomes, outcome);
 }
 
-static void on_mount(void *run, tl_time at, tl_id drive, tl_id tape) {
-  record_decision(run, at, drive, (Action){.kind = Action_mount, .mount = tape});
+static void on_mount(void *run, tl_time at, tl_id drive, tl_id tape, tl_id unloaded) {
+  IntOrNone had = {.is_some = unloaded >= 0, .value = unloaded};
+  Action mount = {.kind = Action_mount, .mount = {.tape = tape, .unloaded = had}};
+  record_decision(run, at, drive, mount);
 }
 
 static void on_read(void *run, tl_time at, tl_id drive, const struct tl_file *read) {

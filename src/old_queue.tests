@@ -10,9 +10,9 @@ test "requests are served as they came, however many tape changes that takes" {
   expect played.decisions == [
     "0:00:00 drive 1 mounts A",
     "0:01:30 drive 1 reads a1",
-    "0:02:10 drive 1 mounts B",
+    "0:02:10 drive 1 mounts B in place of A",
     "0:04:46 drive 1 reads b1",
-    "0:05:26 drive 1 mounts A",
+    "0:05:26 drive 1 mounts A in place of B",
     "0:08:02 drive 1 reads a2",
   ]
   expect played.outcomes == ["ann served 0:02:10", "bo served 0:05:26", "cy served 0:08:48"]
@@ -35,8 +35,8 @@ test "a request whose tape is busy is passed over, and doesn't get a second driv
 
 test "a tape isn't loaded until the drive that had it has put it back" {
   expect play(samples.handover()).decisions[4..] == [
-    "0:10:00 drive 1 mounts C",
-    "0:10:01 drive 2 mounts A",
+    "0:10:00 drive 1 mounts C in place of A",
+    "0:10:01 drive 2 mounts A in place of B",
     "0:15:36 drive 1 reads c1",
     "0:15:36 drive 2 reads a1",
   ]
@@ -48,7 +48,7 @@ test "nothing overtakes a request that's waiting for room" {
     events: ["0:00 request ann a1", "0:00 request bo big", "0:00 request cy a2"],
   })
 
-  expect played.decisions[2] == "0:12:10 drive 1 mounts D"
+  expect played.decisions[2] == "0:12:10 drive 1 mounts D in place of A"
 }
 
 test "one read serves everyone who asks before its file expires" {

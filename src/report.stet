@@ -96,7 +96,7 @@ fn mean(waits: [Seconds]) -> Seconds? {
 }
 
 fn mount_count(run: Run) -> Int {
-  run.decisions.count(decision => decision.action is :mount(_))
+  run.decisions.count(decision => decision.action is :mount(_, _))
 }
 
 fn time_cell(time: Seconds?) -> Text {

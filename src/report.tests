@@ -28,7 +28,8 @@ fn history_text(sample: History) -> Text {
 fn decision_text(next: Decision?) -> Text {
   decision = next else return "has nothing more to do"
   job = match decision.action {
-    :mount(tape) => "mounts t{Int(tape)}"
+    :mount(tape, none) => "mounts t{Int(tape)}"
+    :mount(tape, some(unloaded)) => "mounts t{Int(tape)} in place of t{Int(unloaded)}"
     :read(file) => "reads f{Int(file.id)}"
   }
 

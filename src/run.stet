@@ -2,14 +2,16 @@
 import ./history { Event, File, FileId, Names, TapeId }
 import ./units { Seconds }
 
-pub type Action = mount(TapeId) | read(File)
+// A mount unloads the tape that its drive had, which is none if the drive was empty.
+pub type Action = mount(tape: TapeId, unloaded: TapeId?) | read(File)
 
 // Drives count from 0 here, and from 1 in a report.
 pub data Decision { at: Seconds, drive: Size, action: Action }
 
 pub fn Decision.describe(self, names: Names) -> Text {
   action = match @action {
-    :mount(tape) => "mounts {names.tape(tape)}"
+    :mount(tape, none) => "mounts {names.tape(tape)}"
+    :mount(tape, some(unloaded)) => "mounts {names.tape(tape)} in place of {names.tape(unloaded)}"
     :read(file) => "reads {names.file(file.id)}"
   }
 

@@ -68,7 +68,7 @@ fn Scene.notable_times(self, policy: Policy?) -> List<Int> {
 fn Scene.start(edit self, decision: Decision) {
   edit drive = @drives[decision.drive]
   match decision.action {
-    :mount(tape) => {
+    :mount(tape, _) => {
       unload_time = if drive.tape is none { 0 } else { Timing.unload_time(drive.head) }
       if drive.tape is some(unloaded) { @put_back_at[unloaded] = @now + unload_time }
       loaded_at = max(@now + unload_time, @put_back_at.get(tape) else 0) + Timing.load_time()

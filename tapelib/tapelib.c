@@ -86,7 +86,7 @@ static void start_mount(struct tl_library *lib, struct drive *d, tl_id tape)
     d->idle_at = fetch_at + tl_load_time();
     d->tape = tape;
     d->head = 0;
-    lib->hooks.mount(lib->hooks.arg, lib->now, d - lib->drives, tape);
+    lib->hooks.mount(lib->hooks.arg, lib->now, d - lib->drives, tape, d->unloaded);
 }
 
 static void start_read(struct tl_library *lib, struct drive *d, const struct tl_file *file)

@@ -27,7 +27,8 @@ struct tl_config {
 };
 
 struct tl_hooks {
-    void (*mount)(void *arg, tl_time at, tl_id drive, tl_id tape);
+    /* unloaded is the tape that the drive had, or -1 if it was empty. */
+    void (*mount)(void *arg, tl_time at, tl_id drive, tl_id tape, tl_id unloaded);
     void (*read)(void *arg, tl_time at, tl_id drive, const struct tl_file *file);
     void (*served)(void *arg, tl_time at, tl_id ticket);
     void (*canceled)(void *arg, tl_time at, tl_id ticket);
