@@ -1,5 +1,5 @@
 // Where two runs part ways. Jobs that start in the same second start together, so the order in
-// which a queue got to them isn't a difference.
+// which a queue got to them isn't a difference. Nor is the drive that it gave them to.
 import ./run { Decision }
 import ./units { Seconds, earliest }
 
@@ -11,7 +11,8 @@ pub fn find(left: [Decision], right: [Decision]) -> Difference? {
   require is_in_order(left) and is_in_order(right)
 
   // **Runs only differ if one made a decision that the other didn't.**
-  claim (result is none) == every decision: Decision { left.has(decision) == right.has(decision) }
+  claim (result is none)
+    == every decision: Decision { makes(left, decision) == makes(right, decision) }
 
   // What's shown is the first such decision, beside what the other run did instead.
   claim if result is some(first) {
@@ -22,7 +23,7 @@ pub fn find(left: [Decision], right: [Decision]) -> Difference? {
 
   claim if result is some(first) {
     every decision: Decision {
-      decision.at >= first.at or left.has(decision) == right.has(decision)
+      decision.at >= first.at or makes(left, decision) == makes(right, decision)
     }
   }
 
@@ -39,11 +40,11 @@ pub fn find(left: [Decision], right: [Decision]) -> Difference? {
 fn first_unshared_at(own: [Decision], other: [Decision]) -> Seconds? {
   proved require is_in_order(own) and is_in_order(other)
   claim every decision in own {
-    other.has(decision) or (result is some(at) and at <= decision.at)
+    makes(other, decision) or (result is some(at) and at <= decision.at)
   }
 
   claim if result is some(at) {
-    any decision in own { decision.at == at and not other.has(decision) }
+    any decision in own { decision.at == at and not makes(other, decision) }
   }
 
   own.first_where(decision => not includes(other, decision))?.at
@@ -59,18 +60,30 @@ fn next_after_shared(own: [Decision], other: [Decision], at: Seconds) -> Decisio
 // This only looks through the decision's own second.
 fn includes(decisions: [Decision], wanted: Decision) -> Bool {
   proved require is_in_order(decisions)
-  claim result == decisions.has(wanted)
+  claim result == makes(decisions, wanted)
 
   start = decisions.partition_point(decision => decision.at < wanted.at)
   end = decisions.partition_point(decision => decision.at <= wanted.at)
-  decisions[start..end].has(wanted)
+  decisions[start..end].any(decision => decision.action == wanted.action)
+}
+
+// In that same second, some drive reads the same file, or mounts the same tape in place of the same
+// one. Two mounts in empty drives both unload none.
+spec fn makes(decisions: [Decision], wanted: Decision) -> Bool {
+  any decision in decisions {
+    decision.at == wanted.at and match (decision.action, wanted.action) {
+      (:read(a), :read(b)) => a == b
+      (:mount(a, a_unloaded), :mount(b, b_unloaded)) => a == b and a_unloaded == b_unloaded
+      else => false
+    }
+  }
 }
 
 // Leaving out what both runs did up to the end of the second `at`, `next` is this run's earliest.
 spec fn is_next(next: Decision?, own: [Decision], other: [Decision], at: Int) -> Bool {
-  shown = next else return every decision in own { decision.at <= at and other.has(decision) }
-  own.has(shown) and (shown.at > at or not other.has(shown)) and every decision in own {
-    shown.at <= decision.at or (decision.at <= at and other.has(decision))
+  shown = next else return every decision in own { decision.at <= at and makes(other, decision) }
+  own.has(shown) and (shown.at > at or not makes(other, shown)) and every decision in own {
+    shown.at <= decision.at or (decision.at <= at and makes(other, decision))
   }
 }
 

@@ -5,7 +5,7 @@ import ./history { Event, ResearcherId }
 import ./main
 import ./new_queue { Policy }
 import ./old_queue
-import ./workloads { pick, random_history }
+import ./workloads { bursty_history, pick, random_history }
 
 fn clock(seconds: Int) -> Text {
   "{seconds / 3600}:{(seconds % 3600 / 60).zero_pad(2)}:{(seconds % 60).zero_pad(2)}"
@@ -25,24 +25,28 @@ fn history_text(sample: History) -> Text {
   text
 }
 
-fn decision_text(next: Decision?) -> Text {
-  decision = next else return "has nothing more to do"
-  job = match decision.action {
+fn job_text(decision: Decision) -> Text {
+  match decision.action {
     :mount(tape, none) => "mounts t{Int(tape)}"
     :mount(tape, some(unloaded)) => "mounts t{Int(tape)} in place of t{Int(unloaded)}"
     :read(file) => "reads f{Int(file.id)}"
   }
-
-  "{clock(decision.at)} drive {decision.drive + 1} {job}"
 }
 
-// Crosses off what both queues did, a second at a time, until something is left over.
+fn decision_text(next: Decision?) -> Text {
+  decision = next else return "has nothing more to do"
+  "{clock(decision.at)} drive {decision.drive + 1} {job_text(decision)}"
+}
+
+// Crosses off what both queues did in any drive, a second at a time, until something is left over.
 fn difference_lines(old_run: Run, new_run: Run) -> List<Text> {
   var was = copy old_run.decisions, is_now = copy new_run.decisions, number = 1
   while (was + is_now).map(decision => decision.at).min() is some(second) {
-    both = was.filter(decision => decision.at == second and is_now.has(decision))
-    was.retain(decision => not both.has(decision))
-    is_now.retain(decision => not both.has(decision))
+    new_jobs = is_now.filter(decision => decision.at == second).map(job_text)
+    both =
+      was.filter(decision => decision.at == second).map(job_text).filter(job => new_jobs.has(job))
+    was.retain(decision => decision.at > second or not both.has(job_text(decision)))
+    is_now.retain(decision => decision.at > second or not both.has(job_text(decision)))
     number += both.size
     if (was + is_now).any(decision => decision.at == second) {
       return [
@@ -106,7 +110,7 @@ fn researcher_lines(sample: History, old_run: Run, new_run: Run) -> List<Text> {
 // The expected runs don't go through the parser, so they have any drives that it leaves out.
 test "the report has the figures of the history that was written" with scenarios {
   var rng = random.new(each(0..200))
-  sample = random_history(edit rng)
+  sample = if each(false, true) { bursty_history(edit rng) } else { random_history(edit rng) }
   policy = Policy {
     overdue_after: pick(edit rng, [0, 300, 14_400]),
     turn: pick(edit rng, [0, 120]),

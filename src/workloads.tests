@@ -1,6 +1,6 @@
 // Random histories. They have few tapes, files and researchers, so that requests often collide.
 import random
-import ./history { Event, File, FileId, History, ResearcherId, Site, TapeId }
+import ./history { Event, File, FileId, History, ResearcherId, Site, TapeId, Verb }
 
 const gigabyte = 1_000_000_000
 
@@ -41,4 +41,31 @@ fn random_events(edit rng: random.Rng, files: [File]) -> List<Event> {
   }
 
   events
+}
+
+// The queues seldom agree on a long history. This is a short one, with bursts of requests for the
+// same few files, so that they often do the same jobs in different drives.
+pub fn bursty_history(edit rng: random.Rng) -> History {
+  site = Site {
+    drive_count: 2 + rng.below(2),
+    disk_size: pick(edit rng, [60, 5000]) * gigabyte,
+    keep: pick(edit rng, [0, 600]),
+  }
+
+  files = List.filled_by(5, id => File {
+    id: FileId(id),
+    tape: TapeId(id % 4),
+    offset: id * 1000 * gigabyte,
+    size: (id + 1) * 5 * gigabyte,
+  })
+
+  var events = List<Event>(), at = 0
+  for _ in 0..4 + rng.below(8) {
+    verb: Verb = if rng.below(8) > 0 { :request } else { :cancel }
+    researcher = ResearcherId(rng.below(3))
+    events.push(Event { at, verb, researcher, file: files[rng.below(files.size)] })
+    at += pick(edit rng, [0, 0, 0, 0, 100, 600])
+  }
+
+  History { site, events }
 }
