@@ -27,6 +27,9 @@ pub fn replay(history: History, policy: Policy) -> Run {
   // A mount is no use if a later request can take the tape out again before it's read.
   claim before Library.start(state, decision) { unloads_fairly(state, policy, decision) }
 
+  // **An overdue request only loses its tape to an overdue request that's ahead of it.**
+  claim before Library.start(state, decision) { spares_overdue_tapes(state, policy, decision) }
+
   // No read takes room that's in use, or that's held for the oldest request.
   claim before Library.start(state, decision) {
     if decision.action is :read(file) { has_room(state, policy, file, state.now) }
@@ -36,6 +39,11 @@ pub fn replay(history: History, policy: Policy) -> Run {
   // which a request becomes overdue.
   claim before Library.advance(state, to) {
     every second in state.now..to { has_no_work(state, policy, second) }
+  }
+
+  // **A waiting tape doesn't block a drive,** unless an overdue request needs it.
+  claim before Library.advance(state, to) {
+    every second in state.now..to { blocks_no_drive(state, policy, second) }
   }
 
   // **If I don't cancel, I get my file.** The first claim rules out a run that gives up on me.
@@ -81,8 +89,12 @@ fn decide(state: Library, policy: Policy) -> Decision? {
   }
 }
 
+spec fn is_overdue(policy: Policy, request: Request, at: Int) -> Bool {
+  at - request.asked_at >= policy.overdue_after
+}
+
 spec fn is_owed_mount(state: Library, policy: Policy, request: Request, at: Int) -> Bool {
-  at - request.asked_at >= policy.overdue_after and is_shelved(state, request.file.tape)
+  is_overdue(policy, request, at) and is_shelved(state, request.file.tape)
 }
 
 spec fn is_shelved(state: Library, tape: TapeId) -> Bool {
@@ -109,14 +121,63 @@ spec fn is_fair_to(overdue: Request, state: Library, policy: Policy, choice: Dec
   }
 }
 
-// A tape that someone needs is only unloaded for an overdue request that's ahead of theirs.
+// A tape that someone needs is only unloaded for an overdue request that's ahead of theirs, or for
+// a batch while it's waiting for room.
 spec fn unloads_fairly(state: Library, policy: Policy, decision: Decision) -> Bool {
   :mount(tape, _) = decision.action else return true
   drive = state.drives.all.get(decision.drive) else return false
   queue = state.requests.queue
-  every position, request in queue {
+  gives_way_to_batch(state, policy, drive, tape) or every position, request in queue {
     drive.tape != request.file.tape or any earlier in 0..position {
       queue[earlier].file.tape == tape and is_owed_mount(state, policy, queue[earlier], state.now)
+    }
+  }
+}
+
+// The new tape has a file that fits, and no idle drive is empty or has a tape that nobody needs.
+spec fn gives_way_to_batch(state: Library, policy: Policy, drive: Drive, tape: TapeId) -> Bool {
+  queue = state.requests.queue
+  fits = any request in queue {
+    request.file.tape == tape and has_room(state, policy, request.file, state.now)
+  }
+
+  fits
+    and may_give_up_tape(state, policy, drive, state.now)
+    and every index in 0..state.drives.all.size { not is_spare(state, index, queue) }
+}
+
+// Any requests for the drive's tape are for files that have no room, and none of them is overdue.
+spec fn may_give_up_tape(state: Library, policy: Policy, drive: Drive, at: Int) -> Bool {
+  every request in state.requests.queue {
+    drive.tape != request.file.tape
+      or not (has_room(state, policy, request.file, at) or is_overdue(policy, request, at))
+  }
+}
+
+spec fn spares_overdue_tapes(state: Library, policy: Policy, decision: Decision) -> Bool {
+  :mount(tape, unloaded) = decision.action else return true
+  queue = state.requests.queue
+  every position, request in queue {
+    if unloaded == request.file.tape and is_overdue(policy, request, state.now) {
+      any earlier in 0..position {
+        queue[earlier].file.tape == tape and is_overdue(policy, queue[earlier], state.now)
+      }
+    }
+  }
+}
+
+// Unless an overdue request needs a mount, a shelved file that has room only waits for drives that
+// are busy, or whose own tape an overdue request needs.
+spec fn blocks_no_drive(state: Library, policy: Policy, at: Int) -> Bool {
+  queue = state.requests.queue
+  is_mount_owed = any request in queue { is_owed_mount(state, policy, request, at) }
+  is_mount_wanted = any request in queue {
+    is_shelved(state, request.file.tape) and has_room(state, policy, request.file, at)
+  }
+
+  is_mount_owed or not is_mount_wanted or every drive in state.drives.all {
+    drive.idle_at > at or any request in queue {
+      drive.tape == request.file.tape and is_overdue(policy, request, at)
     }
   }
 }
@@ -159,7 +220,7 @@ spec fn may_read(state: Library, policy: Policy, drive: Drive, position: Int, at
 }
 
 // An overdue request may take any drive whose tape no earlier request needs. Another needs room
-// for its file, and a drive whose tape nobody needs.
+// for its file, and a drive whose tape nobody needs, or that may give it up.
 spec fn may_mount(state: Library, policy: Policy, drive: Drive, position: Int, at: Int) -> Bool {
   queue = state.requests.queue
   request = queue.get(position) else return false
@@ -168,7 +229,7 @@ spec fn may_mount(state: Library, policy: Policy, drive: Drive, position: Int, a
   } else {
     is_shelved(state, request.file.tape)
       and has_room(state, policy, request.file, at)
-      and every other in queue { drive.tape != other.file.tape }
+      and may_give_up_tape(state, policy, drive, at)
   }
 }
 
@@ -214,6 +275,17 @@ fn overdue_position(state: Library, policy: Policy) -> Size? {
 
   position = try oldest_shelved(state)
   if policy.deadline(state.requests.queue[position]) <= state.now { position } else { none }
+}
+
+// The overdue requests are the first in the queue.
+fn count_overdue(state: Library, policy: Policy) -> Size {
+  claim result <= state.requests.queue.size
+  claim every position, request in state.requests.queue {
+    is_overdue(policy, request, state.now) == (position < result)
+  }
+
+  cutoff = state.now - policy.overdue_after
+  state.requests.queue.partition_point(request => request.asked_at <= cutoff)
 }
 
 // A request that becomes overdue may take a drive that's waiting for room.
@@ -306,11 +378,46 @@ fn mount_for_overdue(state: Library, position: Size) -> Decision? {
 // No drive has anything to read by now, so an idle one whose tape is needed is waiting for room.
 // If there's no other, it gives up that tape, unless an overdue request needs it.
 fn mount_for_batch(state: Library, policy: Policy) -> Decision? {
+  proved require every request in state.requests.queue {
+    not is_owed_mount(state, policy, request, state.now)
+  }
+
+  proved require every drive in state.drives.all {
+    has_nothing_to_read(state, policy, drive, state.now)
+  }
+
+  claim if result is some(decision) {
+    decision.action is :mount(_, _)
+      and state.allows(decision)
+      and unloads_fairly(state, policy, decision)
+  }
+
+  claim if result is none {
+    every drive in state.drives.all { has_nothing_to_mount(state, policy, drive, state.now) }
+  }
+
   queue = state.requests.queue
-  overdue_count = queue.partition_point(request => policy.deadline(request) <= state.now)
+  overdue_count = count_overdue(state, policy)
+  proof may_give_up_unless_overdue(state, policy, overdue_count)
   drive = spare_drive(state, queue) else try spare_drive(state, queue[..overdue_count])
   tape = try best_batch(state, Room.new(state, policy))
   mount_in(state, drive, tape)
+}
+
+// An idle drive that has nothing to read may give up its tape just when no overdue request needs
+// it.
+proof fn may_give_up_unless_overdue(state: Library, policy: Policy, overdue_count: Size) {
+  require overdue_count <= state.requests.queue.size
+  require every position, request in state.requests.queue {
+    is_overdue(policy, request, state.now) == (position < overdue_count)
+      and not is_owed_mount(state, policy, request, state.now)
+  }
+
+  require every drive in state.drives.all { has_nothing_to_read(state, policy, drive, state.now) }
+  claim every index, drive in state.drives.all {
+    is_spare(state, index, state.requests.queue[..overdue_count])
+      == (drive.idle_at <= state.now and may_give_up_tape(state, policy, drive, state.now))
+  }
 }
 
 fn mount_in(state: Library, drive: Size, tape: TapeId) -> Decision {
@@ -350,7 +457,10 @@ type Batch { bytes: Int = 0, request_count: Int = 0 }
 
 // Finds the shelved tape that would serve the most requests. A tie goes to the longest wait.
 fn best_batch(state: Library, room: Room) -> TapeId? {
-  claim if result is some(tape) { is_shelved(state, tape) }
+  claim if result is some(tape) {
+    is_shelved(state, tape) and has_file_that_fits(state, room, tape)
+  }
+
   claim if result is none {
     every request in state.requests.queue {
       not is_shelved(state, request.file.tape) or request.file.size > room.open_to(request.file)
@@ -359,7 +469,10 @@ fn best_batch(state: Library, room: Room) -> TapeId? {
 
   var batches = Map<TapeId, Batch>(), counted = Set<FileId>()
   for position, request in state.requests.queue {
-    invariant every tape, _ in batches { is_shelved(state, tape) }
+    invariant every tape, _ in batches {
+      is_shelved(state, tape) and has_file_that_fits(state, room, tape)
+    }
+
     invariant not batches.is_empty() or every earlier in state.requests.queue[..position] {
       not is_shelved(state, earlier.file.tape) or earlier.file.size > room.open_to(earlier.file)
     }
@@ -377,4 +490,10 @@ fn best_batch(state: Library, room: Room) -> TapeId? {
   }
 
   batches.entry_list().min_by(entry => -entry.value.request_count)?.key
+}
+
+spec fn has_file_that_fits(state: Library, room: Room, tape: TapeId) -> Bool {
+  any request in state.requests.queue {
+    request.file.tape == tape and request.file.size <= room.open_to(request.file)
+  }
 }
