@@ -84,6 +84,7 @@ pub fn replay(history: History, dispatch: fn(edit Library) -> Seconds?) -> Run {
     library.advance(next)
   }
 
+  // The loop only ends once no event is left, so the run accounts for the whole history.
   prove library.received == history.events
   library.finish()
 }

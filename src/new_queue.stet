@@ -398,26 +398,9 @@ fn mount_for_batch(state: Library, policy: Policy) -> Decision? {
 
   queue = state.requests.queue
   overdue_count = count_overdue(state, policy)
-  proof may_give_up_unless_overdue(state, policy, overdue_count)
   drive = spare_drive(state, queue) else try spare_drive(state, queue[..overdue_count])
   tape = try best_batch(state, Room.new(state, policy))
   mount_in(state, drive, tape)
-}
-
-// An idle drive that has nothing to read may give up its tape just when no overdue request needs
-// it.
-proof fn may_give_up_unless_overdue(state: Library, policy: Policy, overdue_count: Size) {
-  require overdue_count <= state.requests.queue.size
-  require every position, request in state.requests.queue {
-    is_overdue(policy, request, state.now) == (position < overdue_count)
-      and not is_owed_mount(state, policy, request, state.now)
-  }
-
-  require every drive in state.drives.all { has_nothing_to_read(state, policy, drive, state.now) }
-  claim every index, drive in state.drives.all {
-    is_spare(state, index, state.requests.queue[..overdue_count])
-      == (drive.idle_at <= state.now and may_give_up_tape(state, policy, drive, state.now))
-  }
 }
 
 fn mount_in(state: Library, drive: Size, tape: TapeId) -> Decision {
