@@ -2,10 +2,10 @@
 # Runs the built program on long histories, and on one whose requests all arrive at once.
 set -e
 
-# compare REQUESTS SECONDS_APART
+# compare REQUESTS SECONDS_APART [DISK]
 compare() {
-  awk -v count="$1" -v gap="$2" 'BEGIN {
-    print "drives 4\ndisk 5T\nkeep 1h"
+  awk -v count="$1" -v gap="$2" -v disk="${3:-5T}" 'BEGIN {
+    print "drives 4\ndisk " disk "\nkeep 1h"
     for (f = 0; f < 50000; f++) printf "file f%d T%d %dG %dG\n", f, f % 500, f / 500 * 90, 1 + f % 37
     seed = 1
     for (i = 0; i < count; i++) {
@@ -31,6 +31,9 @@ expect_fewer_changes() {
 
 # The drives keep up with this one, so there's nothing to batch.
 compare 200000 150
+
+# The disk is often full, so drives give up their tapes while they wait for room.
+compare 100000 150 500G
 
 compare 200000 95
 expect_fewer_changes
