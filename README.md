@@ -6,7 +6,11 @@ the first decision on which they differ, their tape changes and each researcher'
 - **The old queue** is part of the C model in tapelib/. It takes requests as they came.
 - **The new queue** (src/new_queue.stet) keeps that model's timing. It mounts the tape with the largest
   batch of requests that fit on the disk, taken in the order they were asked for, and reads it in one
-  sweep. Overdue requests get the next available mount, and disk space is held for the oldest.
+  sweep. Overdue requests get the next available mount, and disk space is held for the oldest. A drive
+  that's waiting for room gives up its tape for a batch that fits, unless an overdue request needs it.
+
+The drives are all alike, so it's no difference which of them does a job. Two mounts do differ if they
+unload different tapes, and the report shows that, as in `0:10:00 drive 1 mounts T3 in place of T1`.
 
 ## Running it
 `stet build` writes tmp/main, and needs a C compiler. Keep the folder main.foreign beside the program.
@@ -49,7 +53,8 @@ if the report couldn't be written.
     0:02:30 cancel amara tas.nc
 
 Times are H:MM or H:MM:SS from the start, in order, and the hours go on past 24. The three settings come
-before any request, and a file before its own. NOTES.md has the finer rules.
+before any request, and a file before its own. Names are compared byte for byte, so `Ann` and `ann` are
+two researchers, and a cancel by one does nothing for the other. NOTES.md has the finer rules.
 
 ## What's proved
 These hold all through the new queue's run, for any history that the parser accepts, and whatever times
@@ -59,9 +64,13 @@ the C code returns:
   holds that room until `keep` after the end of its read, and no longer.
 - While an overdue request needs a mount, any mount is for a request at least as old. So is any read
   that starts after its tape's turn. A turn begins when the tape's mount ends, and nothing else renews it.
-- A tape that someone needs is only unloaded for an overdue request that's ahead of theirs.
+- A tape that an overdue request needs is only unloaded for an overdue request that's ahead of it.
+- A tape that anyone else needs is only unloaded in that way too, or for a tape with a wanted file that
+  has room. That's only when none of its own wanted files has room, and no idle drive is empty or has a
+  tape that nobody needs.
 - A drive is never left idle when the rules in NOTES.md give it work, even in the second that a request
-  becomes overdue. Those rules do let it sit idle while a file on its tape waits for room.
+  becomes overdue. So unless an overdue request needs a mount, no drive sits idle while a file on a shelved
+  tape is wanted and has room, except a drive whose own tape an overdue request needs.
 - Once the oldest queued request is overdue, no other read takes the room that it needs.
 - The run never ends with someone still waiting. Each request ends just once: it's served, no sooner
   than its file has been read, or it's canceled by its own researcher's cancel of that file.
@@ -69,7 +78,7 @@ the C code returns:
   disk alone.
 
 The comparison is proved too: it finds a difference just when one queue made a decision that the other
-didn't, and it's the earliest of those. The decision's number in the report is only tested.
+didn't make in any drive, and it's the earliest of those. The decision's number in the report is only tested.
 
 **The proofs don't show that a run finishes.** They allow one that goes on forever, or that stops at one
 of the checks made at run time: that sums don't overflow, that the clock moves forward, that decisions
@@ -81,6 +90,7 @@ are in order of time, and that each time from the C code is at least a second.
   order of overdue requests that were made in the same second.
 - All of the C code, so every rule for the old queue, and that both queues face the same library. The C
   code also checks on every run that no request is left over.
+- That runs with the same decisions have the same waits and the same count of tape changes.
 - That a history's text and the options are read as they were meant, and the report's figures.
 
 On random histories:
