@@ -6,9 +6,10 @@ None.
 ## Rules that must always hold
 1. A tape is never in two drives.
 2. A read starts only when its file has room on the staging disk.
-3. Overdue requests get the next available mount, oldest first. (The old queue has no such rule.)
+3. Overdue requests get the next available mount, oldest first, whatever `--express` is. (The old queue
+   has no such rule.)
 4. Canceling my request never cancels anyone else's request for the same file.
-5. If I don't cancel, I get my file.
+5. If I don't cancel, I get my file, whatever `--express` is.
 6. Both queues face the same library and the same timing, so any difference comes from their choices.
 7. In the new queue, unless an overdue request needs a mount, no drive sits idle while a file on a shelved
    tape is wanted and has room, except a drive whose own tape an overdue request needs.
@@ -16,6 +17,8 @@ None.
    that's ahead of it.
 9. If the report says that the queues made the same decisions, then every wait and the count of tape
    changes are the same in both.
+10. In the new queue, while an express file has room and its tape is shelved, no drive starts a mount, or a
+    read after its tape's turn, unless an express or overdue request needs the tape that it mounts or reads.
 
 ## Other rules
 - A request is overdue once it has waited `--overdue`, which is 4h by default.
@@ -50,14 +53,35 @@ None.
   overdue requests are read before its others.
 - It uses a drive that's empty, or whose tape nobody needs, before one whose tape somebody does. Then it's
   the one idle longest, and then the lowest numbered.
-- It only unloads a needed tape in two ways. One is for an overdue request that's ahead of all who need
+- It only unloads a needed tape in three ways. One is for an overdue request that's ahead of all who need
   it. An overdue request's tape is mounted even if its file has no room yet.
-- The other is for a batch that fits on the disk, if the tape is needed only for files that have no room
+- The second is for a batch that fits on the disk, if the tape is needed only for files that have no room
   now, and none of its requests is overdue. Room that's held counts as taken. It doesn't matter who asked
-  first, or whether the tape's turn is over.
+  first, or whether the tape's turn is over. The third is an express mount, below.
 - The requests for an unloaded tape keep their places and their ages, and it's mounted again like any other.
 - Names are compared byte for byte, so `Ann` and `ann` are two researchers, and neither cancels for the other.
 - Time may grow with the square of the backlog. The times that README.md gives are acceptable.
 - A history is refused if files overlap on a tape, a file is empty, or a requested one is larger than
   the disk. Sizes go up to 1000P and times to a million hours, so that the C code can't overflow.
 - Lines end in LF or CR LF. Any other line break in the middle of a line is refused, even in a comment.
+
+## Other rules, for the express lane
+- `--express N` takes a whole number from 0 to 1000000. With 0, the default, no request is express.
+- A request is express if its researcher made at most N requests in the hour that ends with it. That's
+  those made less than 3600 seconds earlier, and all in its own second, including itself and later lines.
+  Every request line counts, even if it's repeated, canceled or served at once.
+- An express file is one that an express request is still waiting for, and whose read hasn't started. It's
+  only favored while it has room, and room that's held for another file counts as taken.
+- Each of the new queue's decisions is an express read if it can be, or else an express mount, or else its
+  usual choice among all requests, express or not.
+- An express read goes to the lowest numbered idle drive that has an express file on its tape, and sweeps
+  over just those files. After the tape's turn, there's none while an overdue request needs a mount, or
+  wants a file on that tape that has room.
+- An express mount is for the oldest express request whose file has room and whose tape is shelved, with
+  ties in line order. There's none while an overdue request needs a mount.
+- It takes an idle drive that's empty or whose tape nobody needs, or else one whose tape is needed only for
+  files that have no room, or else one whose tape's turn is over. Within a kind, it's the one idle longest,
+  and then the lowest numbered. It never unloads a tape that an overdue request needs.
+- An express mount is a tape change and starts a turn, and an express request becomes overdue, like any other.
+- When N is 1 or more, the report has the count of express requests, their mean wait and the others' mean
+  wait. Both columns cover the same requests, canceled ones included. A mean of no requests is `-`.
