@@ -1,8 +1,15 @@
 // What the new queue has to do in a scene, restated from README.md and NOTES.md for the audit.
-import ./history { Event, File, TapeId }
+import ./history { Event, File, History, TapeId }
 import ./new_queue { Policy }
 import ./run { Decision }
 import ./scenes { Drive, Scene }
+
+pub fn is_express(history: History, limit: Int, request: Event) -> Bool {
+  own = history.events.filter(
+    event => event.verb is :request and event.researcher == request.researcher
+  )
+  own.count(other => 0 <= request.at - other.at < 3600) <= limit
+}
 
 // The requests whose read hasn't started, oldest first, and what they're up against.
 pub type Backlog { scene: read Scene, policy: Policy, queue: List<Event>, free_room: Int }
