@@ -1,9 +1,10 @@
-// which-tape [--overdue TIME] [--turn TIME] HISTORY
+// which-tape [--overdue TIME] [--turn TIME] [--express N] HISTORY
 //
 // Runs a request history through the old recall queue and the new one, and compares them.
 import cli
 import io
 import system
+import ./express { ExpressLane, ExpressLimit }
 import ./new_queue { Policy }
 import ./old_queue
 import ./parser
@@ -12,13 +13,14 @@ import ./units { Period }
 
 // Compares two tape recall queues on a history of requests.
 data Options {
-  history: cli.FileOrDash,  // the history's file, or - for standard input
-  overdue: Period = 4h,     // how long a request waits before it gets the next mount
-  turn: Period = 30m,       // how long a newly loaded tape may keep overdue requests waiting
+  history: cli.FileOrDash,    // the history's file, or - for standard input
+  overdue: Period = 4h,       // how long a request waits before it gets the next mount
+  turn: Period = 30m,         // how long a newly loaded tape may keep overdue requests waiting
+  express: ExpressLimit = 0,  // favor those who made at most N requests in the last hour
 }
 
 Options is cli.Cli {
-  history as "HISTORY", overdue as "--overdue TIME", turn as "--turn TIME"
+  history as "HISTORY", overdue as "--overdue TIME", turn as "--turn TIME", express as "--express N"
 }
 
 fn main() -> u8 {
@@ -33,9 +35,10 @@ fn main() -> u8 {
   }
 
   policy = Policy { overdue_after: options.overdue.seconds(), turn: options.turn.seconds() }
+  lane = ExpressLane(history, options.express)
   old_run = old_queue.replay(history)
   new_run = new_queue.replay(history, policy)
-  comparison = Comparison { history, names, old_run, new_run }
+  comparison = Comparison { history, names, lane, old_run, new_run }
   io.write_stdout(comparison.report()) catch e {
     return complain(3, "the report is incomplete: {e}")
   }

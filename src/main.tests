@@ -136,3 +136,37 @@ test "a bad history exits with 1, and a bad command line with 2" with scenarios 
     expect refused.exit_code == 2 and refused.stderr.contains("whole seconds")
   })
 }
+
+test "--express 0 is the default" with scenarios {
+  with_tool(() => {
+    expect run_command("--express 0 -", input: interleaved())
+      == CommandResult { stdout: interleaved_report }
+  })
+}
+
+test "the express rows are there even if no request is express, or every one is" with scenarios {
+  history = Sample { events: ["0:00 request ann a1", "0:00 request ann a2"] }.text()
+
+  with_tool(() => {
+    expect run_command("--express 1 -", input: history).stdout.lines()[8..11] == [
+      "Express requests         0        0",
+      "Express mean wait        -        -",
+      "Other mean wait    0:02:30  0:02:30",
+    ]
+
+    expect run_command("--express 1000000 -", input: history).stdout.lines()[8..11] == [
+      "Express requests         2        2",
+      "Express mean wait  0:02:30  0:02:30",
+      "Other mean wait          -        -",
+    ]
+  })
+}
+
+test "--express only takes a whole number from 0 to 1000000" with scenarios {
+  limit = each("-1", "1000001", "2.5", "1e3", "0x10", "1_000", "ten", "", "99999999999999999999")
+
+  with_tool(() => {
+    refused = run_command("--express={limit} -", input: interleaved())
+    expect refused.exit_code == 2 and refused.stdout == "" and refused.stderr.contains("--express")
+  })
+}

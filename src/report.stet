@@ -1,11 +1,18 @@
 // Sets the old queue's run beside the new one's.
 import unicode
 import ./difference
+import ./express { ExpressLane }
 import ./history { History, Names }
 import ./run { Decision, Outcome, Run }
 import ./units { Seconds }
 
-pub data Comparison { history: History, names: Names, old_run: Run, new_run: Run }
+pub data Comparison {
+  history: History,
+  names: Names,
+  lane: ExpressLane,
+  old_run: Run,
+  new_run: Run,
+}
 
 pub fn Comparison.report(self) -> Text {
   [@difference_section(), @totals_section(), @researchers_section()].join("\n")
@@ -30,7 +37,7 @@ fn Comparison.describe(self, decision: Decision?) -> Text {
 fn Comparison.totals_section(self) -> Text {
   old_waits = Waits.new(@history, @old_run.outcomes)
   new_waits = Waits.new(@history, @new_run.outcomes)
-  rows: List<List<Text>> = [
+  var rows: List<List<Text>> = [
     ["", "Old", "New"],
     ["Tape changes", "{mount_count(@old_run)}", "{mount_count(@new_run)}"],
     ["Requests served", "{old_waits.served}", "{new_waits.served}"],
@@ -39,7 +46,26 @@ fn Comparison.totals_section(self) -> Text {
     ["Longest wait", time_cell(old_waits.longest), time_cell(new_waits.longest)],
   ]
 
+  if @lane.is_open { rows += @express_rows() }
   labeled_table(rows)
+}
+
+fn Comparison.express_rows(self) -> List<List<Text>> {
+  (old_express, old_other) = @waits_by_lane(@old_run)
+  (new_express, new_other) = @waits_by_lane(@new_run)
+  [
+    ["Express requests", "{old_express.count()}", "{new_express.count()}"],
+    ["Express mean wait", time_cell(old_express.mean), time_cell(new_express.mean)],
+    ["Other mean wait", time_cell(old_other.mean), time_cell(new_other.mean)],
+  ]
+}
+
+// Returns the express requests' waits, and then the others'.
+fn Comparison.waits_by_lane(self, run: Run) -> (Waits, Waits) {
+  (
+    Waits.new(@history, run.outcomes.filter(outcome => @lane.has(outcome.ticket))),
+    Waits.new(@history, run.outcomes.filter(outcome => not @lane.has(outcome.ticket))),
+  )
 }
 
 fn Comparison.researchers_section(self) -> Text {
@@ -55,7 +81,7 @@ fn Comparison.researchers_section(self) -> Text {
     new_waits = all_new_waits[index]
     rows.push([
       name,
-      "{old_waits.served + old_waits.canceled}",
+      "{old_waits.count()}",
       "{old_waits.canceled}",
       "{new_waits.canceled}",
       time_cell(old_waits.mean),
@@ -89,6 +115,8 @@ fn Waits.new(history: History, outcomes: [Outcome]) -> Waits {
   served = outcomes.count(outcome => outcome.ending is :served)
   Waits { served, canceled: outcomes.size - served, mean: mean(waits), longest: waits.max() }
 }
+
+fn Waits.count(self) -> Int { @served + @canceled }
 
 fn mean(waits: [Seconds]) -> Seconds? {
   total = waits.sum(wait => i128(wait))

@@ -1,7 +1,8 @@
 // Writes random histories out as text, and checks every figure that the real main prints for them.
 import random
 import server/scenarios { run_command }
-import ./history { Event, ResearcherId }
+import ./choices { is_express }
+import ./history { Event }
 import ./main
 import ./new_queue { Policy }
 import ./old_queue
@@ -62,12 +63,11 @@ fn difference_lines(old_run: Run, new_run: Run) -> List<Text> {
 
 type Figures { served: Int = 0, canceled: Int = 0, mean: Text = "-", longest: Text = "-" }
 
-// With no researcher, these are everyone's.
-fn figures(sample: History, run: Run, researcher: ResearcherId?) -> Figures {
+fn figures(sample: History, run: Run, is_counted: fn(Event) -> Bool) -> Figures {
   var found = Figures {}, total = 0, longest = 0
   for outcome in run.outcomes {
     request = sample.events[outcome.ticket]
-    if researcher is some(id) and id != request.researcher { continue }
+    if not is_counted(request) { continue }
     if outcome.ending is :served { found.served += 1 } else { found.canceled += 1 }
     total += outcome.at - request.at
     longest = max(longest, outcome.at - request.at)
@@ -79,7 +79,7 @@ fn figures(sample: History, run: Run, researcher: ResearcherId?) -> Figures {
 }
 
 fn totals_lines(sample: History, old_run: Run, new_run: Run) -> List<Text> {
-  (was, now) = (figures(sample, old_run, none), figures(sample, new_run, none))
+  (was, now) = (figures(sample, old_run, _ => true), figures(sample, new_run, _ => true))
   changes = [old_run, new_run].map(run => run.decisions.count(job => job.action is not :read(_)))
   [
     "Old New",
@@ -91,6 +91,19 @@ fn totals_lines(sample: History, old_run: Run, new_run: Run) -> List<Text> {
   ]
 }
 
+fn express_lines(sample: History, limit: Int, old_run: Run, new_run: Run) -> List<Text> {
+  if limit == 0 { return [] }
+  runs = [old_run, new_run]
+  count = sample.events.count(event => event.verb is :request and is_express(sample, limit, event))
+  fast = runs.map(run => figures(sample, run, request => is_express(sample, limit, request)))
+  rest = runs.map(run => figures(sample, run, request => not is_express(sample, limit, request)))
+  [
+    "Express requests {count} {count}",
+    "Express mean wait {fast[0].mean} {fast[1].mean}",
+    "Other mean wait {rest[0].mean} {rest[1].mean}",
+  ]
+}
+
 fn researcher_lines(sample: History, old_run: Run, new_run: Run) -> List<Text> {
   var lines: List<Text> = [
     "Old New Old mean New mean Old New",
@@ -98,7 +111,8 @@ fn researcher_lines(sample: History, old_run: Run, new_run: Run) -> List<Text> {
   ]
 
   for id in Set.of(sample.events.map(event => event.researcher)).keys().sorted() {
-    (was, now) = (figures(sample, old_run, id), figures(sample, new_run, id))
+    was = figures(sample, old_run, request => request.researcher == id)
+    now = figures(sample, new_run, request => request.researcher == id)
     requests = sample.events.count(event => event.verb is :request and event.researcher == id)
     cancels = "{was.canceled} {now.canceled}"
     lines.push("r{Int(id)} {requests} {cancels} {was.mean} {now.mean} {was.longest} {now.longest}")
@@ -116,15 +130,16 @@ test "the report has the figures of the history that was written" with scenarios
     turn: pick(edit rng, [0, 120]),
   }
 
+  limit = each(0, pick(edit rng, [1, 3, 8, 1_000_000]))
   (old_run, new_run) = (old_queue.replay(sample), new_queue.replay(sample, policy))
   expected = [
     difference_lines(old_run, new_run),
-    totals_lines(sample, old_run, new_run),
+    totals_lines(sample, old_run, new_run) + express_lines(sample, limit, old_run, new_run),
     researcher_lines(sample, old_run, new_run),
   ]
 
   scenarios.run(main.main, autostart: false, () => {
-    options = "--overdue {policy.overdue_after}s --turn {policy.turn}s"
+    options = "--overdue {policy.overdue_after}s --turn {policy.turn}s --express {limit}"
     printed = run_command("{options} -", input: history_text(sample))
     expect printed.exit_code == 0 and printed.stderr == ""
     expect printed.stdout.lines().map(line => line.words().list().join(" ")) == expected.join([""])
