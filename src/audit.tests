@@ -1,7 +1,8 @@
 // Checks the rules in NOTES.md against a finished run. It shares only the timing model with the
 // code that it checks.
 import random
-import ./choices { Backlog }
+import ./choices { Backlog, is_express }
+import ./express { ExpressLane, ExpressLimit }
 import ./history { Event, History }
 import ./new_queue { Policy }
 import ./old_queue
@@ -11,10 +12,11 @@ import ./timing { Timing }
 import ./workloads { pick, random_history }
 
 // The old queue has no policy.
-fn audit(history: History, run: Run, policy: Policy?) {
+fn audit(history: History, run: Run, policy: Policy?, limit: ExpressLimit = 0) {
+  favored = Set.of(history.events.filter(event => is_express(history, limit, event)))
   last = scenes.walk(history, run, policy, (scene, choice) => {
     if choice is some(decision) { expect_safe(scene, decision) }
-    if policy is some(limits) { Backlog(scene, limits).expect_right(choice) }
+    if policy is some(limits) { Backlog(scene, limits, favored).expect_right(choice) }
   })
 
   expect run.outcomes == expected_outcomes(history, last.reads)
@@ -66,8 +68,8 @@ test "the old queue keeps every rule but the one on overdue requests" {
   audit(sample, old_queue.replay(sample), none)
 }
 
-fn audit_new_queue(sample: History, policy: Policy) {
-  audit(sample, new_queue.replay(sample, policy), policy)
+fn audit_new_queue(sample: History, policy: Policy, limit: ExpressLimit = 0) {
+  audit(sample, new_queue.replay(sample, policy, ExpressLane(sample, limit)), policy, limit)
 }
 
 test "the new queue keeps every rule" {
@@ -79,8 +81,22 @@ test "the new queue keeps every rule" {
   })
 }
 
+test "the new queue keeps every rule with an express lane" {
+  var rng = random.new(each(0..1000))
+  sample = random_history(edit rng)
+  policy = Policy {
+    overdue_after: pick(edit rng, [0, 300, 1800, 14_400]),
+    turn: pick(edit rng, [0, 120, 1800]),
+  }
+
+  audit_new_queue(sample, policy, pick(edit rng, [1, 2, 4, 8, 16, 1_000_000]))
+}
+
 // Here `stet test --for` tries new histories, and a deadline can fall between the other events.
 test "the new queue keeps every rule under any policy" (seed: u32, overdue_after: u16, turn: u16) {
   var rng = random.new(seed)
-  audit_new_queue(random_history(edit rng), Policy { overdue_after, turn })
+  sample = random_history(edit rng)
+  policy = Policy { overdue_after, turn }
+  audit_new_queue(sample, policy)
+  audit_new_queue(sample, policy, 1 + rng.below(16))
 }

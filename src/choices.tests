@@ -12,15 +12,28 @@ pub fn is_express(history: History, limit: Int, request: Event) -> Bool {
 }
 
 // The requests whose read hasn't started, oldest first, and what they're up against.
-pub type Backlog { scene: read Scene, policy: Policy, queue: List<Event>, free_room: Int }
+pub type Backlog {
+  scene: read Scene,
+  policy: Policy,
+  queue: List<Event>,
+  favored: List<Event>,  // the express requests in the queue
+  free_room: Int,
+}
 
-pub fn Backlog.new(scene: Scene, policy: Policy) -> Backlog {
+// `express` is all of the history's express requests.
+pub fn Backlog.new(scene: Scene, policy: Policy, express: Set<Event>) -> Backlog {
   on_disk = scene.on_disk()
   queue = scene.waiting.filter(request => not on_disk.has(request.file))
-  Backlog { scene, policy, queue, free_room: scene.free_room() }
+  favored = queue.filter(request => express.has(request))
+  Backlog { scene, policy, queue, favored, free_room: scene.free_room() }
 }
 
 pub fn Backlog.expect_right(self, choice: Decision?) {
+  if @express_read() is some(express) {
+    expect choice == express
+    return
+  }
+
   decision = choice else return @expect_nothing_to_do()
   match decision.action {
     :mount(tape, _) => {
@@ -29,6 +42,20 @@ pub fn Backlog.expect_right(self, choice: Decision?) {
     }
     :read(file) => expect file == @next_in_sweep(@scene.drives[decision.drive])
   }
+}
+
+fn Backlog.express_read(self) -> Decision? {
+  for index, drive in @scene.drives {
+    if drive.busy_until > @scene.now { continue }
+    is_overdue_first =
+      @owed_mount() is not none or @with_room(drive, @queue).any(request => @is_overdue(request))
+    if is_overdue_first and not @is_in_turn(drive) { continue }
+    if sweep(drive, @with_room(drive, @favored)) is some(file) {
+      return Decision { at: @scene.now, drive: index, action: :read(file) }
+    }
+  }
+
+  none
 }
 
 // A tape that nobody needs is unloaded before one that somebody does. Then it's the drive that has
@@ -77,6 +104,10 @@ fn Backlog.next_in_sweep(self, drive: Drive) -> File? {
     requests.retain(request => @is_overdue(request))
   }
 
+  sweep(drive, requests)
+}
+
+fn sweep(drive: Drive, requests: [Event]) -> File? {
   files = requests.map(request => request.file).sorted_by(file => file.offset)
   files.first_where(file => file.offset >= drive.head) else files.first()
 }
@@ -117,8 +148,12 @@ fn Backlog.room_for(self, file: File) -> Int {
 
 // The requests that an idle drive may serve now.
 fn Backlog.readable(self, drive: Drive) -> List<Event> {
-  allowed = if @is_in_turn(drive) { @queue[..] } else { @ahead() }
-  allowed.filter(request => drive.tape == request.file.tape and @fits(request.file))
+  @with_room(drive, if @is_in_turn(drive) { @queue[..] } else { @ahead() })
+}
+
+// Those of the requests whose file is on the drive's tape, and has room.
+fn Backlog.with_room(self, drive: Drive, requests: [Event]) -> List<Event> {
+  requests.filter(request => drive.tape == request.file.tape and @fits(request.file))
 }
 
 // An overdue request can take a tape out from under those who came after it. A batch can take one

@@ -1,4 +1,5 @@
 import random
+import ./express { ExpressLane }
 import ./new_queue { Policy }
 import ./old_queue
 import ./run { Run }
@@ -18,7 +19,8 @@ test "runs that aren't found to differ have the same waits and tape changes" {
       turn: pick(edit rng, [0, 120, 1800]),
     }
 
-    (old_run, new_run) = (old_queue.replay(sample), new_queue.replay(sample, policy))
+    (old_run, new_run) =
+      (old_queue.replay(sample), new_queue.replay(sample, policy, ExpressLane.closed()))
     if find(old_run.decisions, new_run.decisions) is not none { continue }
     expect old_run.outcomes == new_run.outcomes
     expect tape_changes(old_run) == tape_changes(new_run)

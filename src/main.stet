@@ -37,7 +37,7 @@ fn main() -> u8 {
   policy = Policy { overdue_after: options.overdue.seconds(), turn: options.turn.seconds() }
   lane = ExpressLane(history, options.express)
   old_run = old_queue.replay(history)
-  new_run = new_queue.replay(history, policy)
+  new_run = new_queue.replay(history, policy, lane)
   comparison = Comparison { history, names, lane, old_run, new_run }
   io.write_stdout(comparison.report()) catch e {
     return complain(3, "the report is incomplete: {e}")

@@ -1,6 +1,9 @@
 // The new recall queue: which tape to mount, and in what order to read it. A choice only looks at
 // the Library, and keeps no state of its own.
+part express_choices
+
 import ./drives { Drive }
+import ./express { ExpressLane }
 import ./history { File, FileId, History, TapeId }
 import ./library { Library }
 import ./requests { Request }
@@ -12,7 +15,7 @@ import ./units { ByteCount, Seconds }
 // would cost a tape change for every file.
 pub data Policy { overdue_after: Seconds, turn: Seconds }
 
-pub fn replay(history: History, policy: Policy) -> Run {
+pub fn replay(history: History, policy: Policy, lane: ExpressLane) -> Run {
   proved require history.is_valid()
 
   // **Overdue requests get the next available mount, oldest first,** all through the run.
@@ -51,13 +54,13 @@ pub fn replay(history: History, policy: Policy) -> Run {
   claim result.accounts_for(history.events)
 
   library.replay(history, (edit state) => {
-    while decide(state, policy) is some(decision) { state.start(decision) }
+    while decide(state, policy, lane) is some(decision) { state.start(decision) }
     next_deadline(state, policy)
   })
 }
 
 // Returns the next job to start, or none if the drives should wait.
-fn decide(state: Library, policy: Policy) -> Decision? {
+fn decide(state: Library, policy: Policy, lane: ExpressLane) -> Decision? {
   claim if result is some(decision) { state.allows(decision) }
 
   // **Overdue requests get the next available mount, oldest first.**
@@ -82,6 +85,7 @@ fn decide(state: Library, policy: Policy) -> Decision? {
 
   if not state.drives.all.any(drive => drive.is_idle(state.now)) { return none }
   overdue = overdue_position(state, policy)
+  if choose_express(state, policy, lane, overdue) is some(express) { return express }
   if choose_read(state, policy, overdue) is some(read) { return read }
   match overdue {
     some(position) => mount_for_overdue(state, position)
@@ -264,6 +268,8 @@ proof fn stall_leaves_work(state: Library, policy: Policy) {
 
 fn Policy.deadline(self, request: Request) -> Seconds { request.asked_at + @overdue_after }
 
+fn Policy.is_in_turn(self, drive: Drive, now: Seconds) -> Bool { now < drive.loaded_at + @turn }
+
 // Finds the position in the queue of the oldest request that needs a mount.
 fn oldest_shelved(state: Library) -> Size? {
   state.requests.queue.find_where(request => not state.drives.holds(request.file.tape))
@@ -335,7 +341,7 @@ fn choose_read(state: Library, policy: Policy, overdue: Size?) -> Decision? {
     }
 
     if not drive.is_idle(state.now) { continue }
-    next = if state.now < drive.loaded_at + policy.turn {
+    next = if policy.is_in_turn(drive, state.now) {
       next_on_tape(drive, queue, room)
     } else {
       next_on_tape(drive, urgent, room) else next_on_tape(drive, ahead_of_overdue, room)

@@ -1,9 +1,15 @@
+import ./express { ExpressLimit }
 import ./samples { Sample, Transcript }
 import ./units { Period }
 
-fn play(sample: Sample, overdue: Period = 4h, turn: Period = 30m) -> Transcript {
+fn play(
+  sample: Sample,
+  overdue: Period = 4h,
+  turn: Period = 30m,
+  limit: ExpressLimit = 0,
+) -> Transcript {
   policy = Policy { overdue_after: overdue.seconds(), turn: turn.seconds() }
-  sample.transcript(parsed => replay(parsed, policy))
+  sample.transcript(parsed => replay(parsed, policy, ExpressLane(parsed, limit)))
 }
 
 // The tapes mounted and the files read, in order.
@@ -235,4 +241,43 @@ test "of the drives waiting for room, the one idle longest gives up its tape, or
   // Winding to a2 keeps drive 1 busy 6 seconds longer than drive 2.
   played = play(Sample { drives: 2, disk: "30G", events })
   expect played.decisions[4] == "0:06:00 drive {drive} mounts C in place of {tape}"
+}
+
+// With a limit of 1, those who ask for one file are express, and Ann isn't.
+test "express files have a sweep of their own, before the rest of their tape" {
+  events: List<Str> = [
+    "0:00 request ann a1",
+    "0:00 request ann a_far",
+    "0:00 request bo a3",
+    "0:02 request cy a2",
+    "0:02 request di a4",
+  ]
+
+  expect order(play(Sample { events })) == "A a1 a2 a3 a4 a_far"
+  expect order(play(Sample { events }, limit: 1)) == "A a3 a4 a2 a_far a1"
+}
+
+test "a shared file is only express while an express request is waiting for it" {
+  var events: List<Str> = ["0:00 request ann a1", "0:00 request ann a2", "0:00 request bo a2"]
+  expect order(play(Sample { events }, limit: 1)) == "A a2 a1"
+
+  events.push("0:01 cancel bo a2")
+  expect order(play(Sample { events }, limit: 1)) == "A a1 a2"
+}
+
+test "after its turn, a tape's overdue requests are read before its express ones" {
+  sample = Sample { events: ["0:00 request ann a1", "0:00 request ann a2", "0:01 request bo a4"] }
+
+  // The tape is loaded at 0:01:30.
+  expect order(play(sample, overdue: 90s, turn: 1s, limit: 1)) == "A a4 a1 a2"
+  expect order(play(sample, overdue: 91s, turn: 0s, limit: 1)) == "A a4 a1 a2"
+  expect order(play(sample, overdue: 90s, turn: 0s, limit: 1)) == "A a1 a2 a4"
+}
+
+test "after its turn, a tape's express request gives way to an overdue one that needs a mount" {
+  events: List<Str> = ["0:00 request ann a1", "0:00:01 request ann b1", "0:02 request bo a2"]
+
+  // The drive comes free 40 seconds after the tape was loaded.
+  expect order(play(Sample { events }, overdue: 2m, turn: 41s, limit: 1)) == "A a1 a2 B b1"
+  expect order(play(Sample { events }, overdue: 2m, turn: 40s, limit: 1)) == "A a1 B b1 A a2"
 }

@@ -2,6 +2,7 @@
 import random
 import server/scenarios { run_command }
 import ./choices { is_express }
+import ./express { ExpressLane }
 import ./history { Event }
 import ./main
 import ./new_queue { Policy }
@@ -131,7 +132,8 @@ test "the report has the figures of the history that was written" with scenarios
   }
 
   limit = each(0, pick(edit rng, [1, 3, 8, 1_000_000]))
-  (old_run, new_run) = (old_queue.replay(sample), new_queue.replay(sample, policy))
+  old_run = old_queue.replay(sample)
+  new_run = new_queue.replay(sample, policy, ExpressLane(sample, limit))
   expected = [
     difference_lines(old_run, new_run),
     totals_lines(sample, old_run, new_run) + express_lines(sample, limit, old_run, new_run),
