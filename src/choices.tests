@@ -29,7 +29,7 @@ pub fn Backlog.new(scene: Scene, policy: Policy, express: Set<Event>) -> Backlog
 }
 
 pub fn Backlog.expect_right(self, choice: Decision?) {
-  if @express_read() is some(express) {
+  if (@express_read() else @express_mount()) is some(express) {
     expect choice == express
     return
   }
@@ -56,6 +56,28 @@ fn Backlog.express_read(self) -> Decision? {
   }
 
   none
+}
+
+fn Backlog.express_mount(self) -> Decision? {
+  if @owed_mount() is not none { return none }
+  wanted = @favored.filter(request => @fits(request.file) and @scene.is_shelved(request.file.tape))
+  tape = (try wanted.first()).file.tape
+  var ranks = List<(Int, Int, Size)>()
+  for index, drive in @scene.drives {
+    if @express_kind(drive) is some(kind) { ranks.push((kind, drive.busy_until, index)) }
+  }
+
+  (_, _, drive) = try ranks.min()
+  Decision { at: @scene.now, drive, action: :mount(tape, @scene.drives[drive].tape) }
+}
+
+// Which of the three kinds of drive that an express mount may take this is, if any.
+fn Backlog.express_kind(self, drive: Drive) -> Int? {
+  needing = @queue.filter(request => drive.tape == request.file.tape)
+  if drive.busy_until > @scene.now or needing.any(request => @is_overdue(request)) { return none }
+  if needing.is_empty() { return 1 }
+  if needing.all(request => not @fits(request.file)) { return 2 }
+  if @is_in_turn(drive) { none } else { 3 }
 }
 
 // A tape that nobody needs is unloaded before one that somebody does. Then it's the drive that has

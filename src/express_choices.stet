@@ -6,7 +6,8 @@ fn choose_express(state: Library, policy: Policy, lane: ExpressLane, owed: Size?
   if not lane.is_open { return none }  // This saves a scan of the backlog.
   express = state.requests.queue.filter(request => lane.has(request.ticket))
   if express.is_empty() { return none }
-  express_read(state, policy, express, owed)
+  if express_read(state, policy, express, owed) is some(read) { return read }
+  if owed is none { express_mount(state, policy, express) } else { none }
 }
 
 // After a tape's turn, overdue requests come first.
@@ -23,4 +24,29 @@ fn express_read(state: Library, policy: Policy, express: [Request], owed: Size?)
   }
 
   none
+}
+
+fn express_mount(state: Library, policy: Policy, express: [Request]) -> Decision? {
+  room = Room.new(state, policy)
+  oldest = try express.first_where(
+    request => request.file.size <= room.open_to(request.file)
+      and not state.drives.holds(request.file.tape)
+  )
+  mount_in(state, try drive_for_express(state, policy, room), oldest.file.tape)
+}
+
+// Takes a spare drive, or else one that's waiting for room, or else one whose tape has had its
+// turn.
+fn drive_for_express(state: Library, policy: Policy, room: Room) -> Size? {
+  queue = state.requests.queue
+  overdue = queue[..count_overdue(state, policy)]
+  spare_drive(state, queue)
+    else longest_idle(
+      state,
+      drive => not is_needed(drive, overdue) and next_on_tape(drive, queue, room) is none,
+    )
+    else longest_idle(
+      state,
+      drive => not is_needed(drive, overdue) and not policy.is_in_turn(drive, state.now),
+    )
 }

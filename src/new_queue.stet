@@ -413,23 +413,28 @@ fn mount_in(state: Library, drive: Size, tape: TapeId) -> Decision {
   Decision { at: state.now, drive, action: :mount(tape, state.drives.all[drive].tape) }
 }
 
-// Finds an idle drive whose tape none of these requests need. As in the old queue, it's the one
-// that has been idle longest, which is an empty one if there is any.
+// Finds an idle drive whose tape none of these requests need.
 fn spare_drive(state: Library, requests: [Request]) -> Size? {
   claim if result is some(index) { is_spare(state, index, requests) }
   claim if result is none {
     every index in 0..state.drives.all.size { not is_spare(state, index, requests) }
   }
 
+  longest_idle(state, drive => not is_needed(drive, requests))
+}
+
+// As in the old queue, a mount takes the drive that has been idle longest, which is an empty one if
+// there is any.
+fn longest_idle(state: Library, may_take: fn(Drive) -> Bool) -> Size? {
   all = state.drives.all
-  var spare: Size? = none
+  var longest: Size? = none
   for index, drive in all {
-    if not drive.is_idle(state.now) or is_needed(drive, requests) { continue }
-    if spare is some(best) and all[best].idle_at <= drive.idle_at { continue }
-    spare = index
+    if not drive.is_idle(state.now) or not may_take(drive) { continue }
+    if longest is some(best) and all[best].idle_at <= drive.idle_at { continue }
+    longest = index
   }
 
-  spare
+  longest
 }
 
 spec fn is_spare(state: Library, index: Int, requests: [Request]) -> Bool {

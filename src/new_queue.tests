@@ -281,3 +281,53 @@ test "after its turn, a tape's express request gives way to an overdue one that 
   expect order(play(Sample { events }, overdue: 2m, turn: 41s, limit: 1)) == "A a1 a2 B b1"
   expect order(play(Sample { events }, overdue: 2m, turn: 40s, limit: 1)) == "A a1 B b1 A a2"
 }
+
+test "express requests are mounted oldest first, ahead of a larger batch" {
+  events: List<Str> = [
+    "0:00 request ann a1",
+    "0:00 request ann a2",
+    "0:00 request bo c1",
+    "0:00 request cy b1",
+    "0:00 request di b2",
+  ]
+
+  expect order(play(Sample { events })) == "A a1 a2 B b1 b2 C c1"
+  expect order(play(Sample { events }, limit: 1)) == "C c1 B b1 b2 A a1 a2"
+}
+
+test "a batch gives way to an express request when its turn is over" {
+  events: List<Str> = ["0:00 request ann a1", "0:00 request ann a2", "0:02 request bo b1"]
+
+  // The second read would start 40 seconds after the tape was loaded.
+  expect order(play(Sample { events }, turn: 41s, limit: 1)) == "A a1 a2 B b1"
+  expect order(play(Sample { events }, turn: 40s, limit: 1)) == "A a1 B b1 A a2"
+}
+
+test "an express request doesn't take the tape of an overdue one" {
+  events: List<Str> = ["0:00 request ann a1", "0:00 request ann a2", "0:02 request bo b1"]
+
+  expect order(play(Sample { events }, overdue: 131s, turn: 40s, limit: 1)) == "A a1 B b1 A a2"
+  expect order(play(Sample { events }, overdue: 130s, turn: 40s, limit: 1)) == "A a1 a2 B b1"
+}
+
+// At 0:02:10 both drives come free, with their turns over, and 20G of the disk is in use.
+test "an express mount takes a spare drive, then one that waits for room, then one with work" {
+  (first, second, drive, tape) = each(
+    ("a2", "b2", 1, "A"),
+    ("a2", "b_big", 2, "B"),
+    ("a_big", "b_big", 1, "A"),
+    ("a_big", "b1", 2, "B"),
+  )
+
+  events: List<Text> = [
+    "0:00 request ann a1",
+    "0:00 request ann b1",
+    "0:02 request ann {first}",
+    "0:02 request ann {second}",
+    "0:02 request cy c1",
+  ]
+
+  sample = Sample { drives: 2, disk: "40G", events: events.map(event => event[..]) }
+  expect play(sample, turn: 40s, limit: 1).decisions[4]
+    == "0:02:10 drive {drive} mounts C in place of {tape}"
+}
