@@ -2,7 +2,7 @@
 import server/scenarios { CommandResult, run_command, write_file }
 import ./main
 
-fn expect_report(arguments: Str, history: Str, report: Str) {
+pub fn expect_report(arguments: Str, history: Str, report: Str) {
   scenarios.run(main.main, autostart: false, () => {
     write_file("history.txt", history)
     expect run_command(arguments) == CommandResult { stdout: report }
