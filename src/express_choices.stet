@@ -1,8 +1,74 @@
 // The choices that favor express requests. The new queue tries these before its usual ones.
 part of new_queue
 
+// The request is express, and its file has room.
+spec fn is_favored(state: Library, policy: Policy, lane: ExpressLane, request: Request) -> Bool {
+  lane.has(request.ticket) and has_room(state, policy, request.file, state.now)
+}
+
+// While an express file has room and its tape is shelved, a mount, or a read after its tape's turn,
+// is only for a tape that an express or overdue request needs.
+spec fn yields_to_express(
+  state: Library,
+  policy: Policy,
+  lane: ExpressLane,
+  decision: Decision,
+) -> Bool {
+  queue = state.requests.queue
+  drive = state.drives.all.get(decision.drive) else return false
+  if decision.action is :read(_) and state.now < drive.loaded_at + policy.turn { return true }
+  tape = match decision.action {
+    :mount(mounted, _) => mounted
+    :read(file) => file.tape
+  }
+
+  not needs_express_mount(state, policy, lane) or any request in queue {
+    request.file.tape == tape
+      and (lane.has(request.ticket) or is_overdue(policy, request, state.now))
+  }
+}
+
+spec fn needs_express_mount(state: Library, policy: Policy, lane: ExpressLane) -> Bool {
+  any request in state.requests.queue {
+    is_favored(state, policy, lane, request) and is_shelved(state, request.file.tape)
+  }
+}
+
+// The new tape has an express file with room, and the drive's own has none, so two express requests
+// can't keep taking a drive from each other. No idle drive is spare or waiting for room.
+spec fn gives_way_to_express(
+  state: Library,
+  policy: Policy,
+  lane: ExpressLane,
+  drive: Drive,
+  tape: TapeId,
+) -> Bool {
+  has_express_file(state, policy, lane, tape)
+    and not has_express_file(state, policy, lane, drive.tape)
+    and has_had_turn(state, policy, drive)
+    and every other in state.drives.all {
+      other.idle_at > state.now or not may_give_up_tape(state, policy, other, state.now)
+    }
+}
+
+spec fn has_express_file(state: Library, policy: Policy, lane: ExpressLane, tape: TapeId?) -> Bool {
+  any request in state.requests.queue {
+    tape == request.file.tape and is_favored(state, policy, lane, request)
+  }
+}
+
+// The tape's turn is over, and no overdue request needs it.
+spec fn has_had_turn(state: Library, policy: Policy, drive: Drive) -> Bool {
+  state.now >= drive.loaded_at + policy.turn and every request in state.requests.queue {
+    drive.tape != request.file.tape or not is_overdue(policy, request, state.now)
+  }
+}
+
 // `owed` is the position of the oldest overdue request that needs a mount.
 fn choose_express(state: Library, policy: Policy, lane: ExpressLane, owed: Size?) -> Decision? {
+  proved require owed
+    == state.requests.queue.find_where(request => is_owed_mount(state, policy, request, state.now))
+
   if not lane.is_open { return none }  // This saves scanning the backlog.
   if express_read(state, policy, lane, owed) is some(read) { return read }
   if owed is none { express_mount(state, policy, lane) } else { none }
@@ -10,10 +76,28 @@ fn choose_express(state: Library, policy: Policy, lane: ExpressLane, owed: Size?
 
 // After a tape's turn, overdue requests come first.
 fn express_read(state: Library, policy: Policy, lane: ExpressLane, owed: Size?) -> Decision? {
+  proved require owed
+    == state.requests.queue.find_where(request => is_owed_mount(state, policy, request, state.now))
+  claim if result is some(decision) {
+    state.allows(decision)
+      and decision.action is :read(file)
+      and has_room(state, policy, file, state.now)
+      and has_express_file(state, policy, lane, file.tape)
+      and (owed is none or state.now < state.drives.all[decision.drive].loaded_at + policy.turn)
+  }
+
+  claim if result is none and owed is none {
+    every drive in state.drives.all { is_done_with_express(state, policy, lane, drive) }
+  }
+
   queue = state.requests.queue
   overdue = queue[..count_overdue(state, policy)]
   room = Room.new(state, policy)
   for index, drive in state.drives.all {
+    invariant owed is not none or every earlier in state.drives.all[..index] {
+      is_done_with_express(state, policy, lane, earlier)
+    }
+
     if not drive.is_idle(state.now) { continue }
     is_past_turn = not policy.is_in_turn(drive, state.now)
     if is_past_turn and (owed is not none or can_read(drive, overdue, room)) { continue }
@@ -26,29 +110,92 @@ fn express_read(state: Library, policy: Policy, lane: ExpressLane, owed: Size?) 
   none
 }
 
+// If the drive is idle and its tape has had its turn, it has no express file left to read.
+spec fn is_done_with_express(
+  state: Library,
+  policy: Policy,
+  lane: ExpressLane,
+  drive: Drive,
+) -> Bool {
+  drive.idle_at > state.now
+    or not has_had_turn(state, policy, drive)
+    or not has_express_file(state, policy, lane, drive.tape)
+}
+
 fn express_mount(state: Library, policy: Policy, lane: ExpressLane) -> Decision? {
+  proved require every drive in state.drives.all {
+    is_done_with_express(state, policy, lane, drive)
+  }
+
+  claim if result is some(decision) {
+    state.allows(decision)
+      and decision.action is :mount(tape, _)
+      and has_express_file(state, policy, lane, tape)
+      and unloads_fairly(state, policy, lane, decision)
+  }
+
+  claim if result is none and needs_express_mount(state, policy, lane) {
+    has_no_drive_for_express(state, policy)
+  }
+
   room = Room.new(state, policy)
   oldest = try state.requests.queue.first_where(
     request => lane.has(request.ticket)
       and request.file.size <= room.open_to(request.file)
       and not state.drives.holds(request.file.tape)
   )
-  mount_in(state, try drive_for_express(state, policy, room), oldest.file.tape)
+  mount_in(state, try drive_for_express(state, policy), oldest.file.tape)
 }
 
 // Takes a spare drive, or else one that's waiting for room, or else one whose turn is over. It's
 // never one whose tape an overdue request needs.
-fn drive_for_express(state: Library, policy: Policy, room: Room) -> Size? {
+fn drive_for_express(state: Library, policy: Policy) -> Size? {
+  claim if result is some(index) {
+    state.drives.all.get(index) is some(drive)
+      and drive.idle_at <= state.now
+      and is_of_first_kind(state, policy, drive)
+  }
+
+  claim if result is none { has_no_drive_for_express(state, policy) }
+
   queue = state.requests.queue
   if spare_drive(state, queue) is some(spare) { return spare }
 
   overdue = queue[..count_overdue(state, policy)]
+  room = Room.new(state, policy)
   waiting =
     longest_idle(state, drive => not (is_needed(drive, overdue) or can_read(drive, queue, room)))
   waiting else longest_idle(
     state,
     drive => not (is_needed(drive, overdue) or policy.is_in_turn(drive, state.now)),
   )
+}
+
+spec fn is_of_first_kind(state: Library, policy: Policy, drive: Drive) -> Bool {
+  all = state.drives.all
+  queue = state.requests.queue
+  has_spare = any index in 0..all.size { is_spare(state, index, queue) }
+  has_waiting = any other in all {
+    other.idle_at <= state.now and may_give_up_tape(state, policy, other, state.now)
+  }
+
+  if has_spare {
+    return every request in queue { drive.tape != request.file.tape }
+  }
+
+  if has_waiting {
+    may_give_up_tape(state, policy, drive, state.now)
+  } else {
+    has_had_turn(state, policy, drive)
+  }
+}
+
+spec fn has_no_drive_for_express(state: Library, policy: Policy) -> Bool {
+  every drive in state.drives.all {
+    drive.idle_at > state.now
+      or not (may_give_up_tape(state, policy, drive, state.now)
+        or has_had_turn(state, policy, drive))
+  }
 }
 
 fn can_read(drive: Drive, requests: [Request], room: Room) -> Bool {

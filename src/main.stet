@@ -13,9 +13,9 @@ import ./units { Period }
 
 // Compares two tape recall queues on a history of requests.
 data Options {
-  history: cli.FileOrDash,    // the history's file, or - for standard input
-  overdue: Period = 4h,       // how long a request waits before it gets the next mount
-  turn: Period = 30m,         // how long a newly loaded tape may keep overdue requests waiting
+  history: cli.FileOrDash,  // the history's file, or - for standard input
+  overdue: Period = 4h,  // how long a request waits before it gets the next mount
+  turn: Period = 30m,  // how long a newly loaded tape may keep overdue or express requests waiting
   express: ExpressLimit = 0,  // favor those who made at most N requests in the last hour
 }
 

@@ -1,5 +1,5 @@
 // The new recall queue: which tape to mount, and in what order to read it. A choice only looks at
-// the Library, and keeps no state of its own.
+// the Library and the ExpressLane, and keeps no state of its own.
 part express_choices
 
 import ./drives { Drive }
@@ -11,8 +11,8 @@ import ./run { Decision, Run }
 import ./units { ByteCount, Seconds }
 
 // A request is overdue once it has waited `overdue_after`. For `turn` after a tape is loaded, its
-// drive may start reads that keep an overdue request from being mounted. Without that, a backlog
-// would cost a tape change for every file.
+// drive may start reads that keep an overdue or express request from being mounted. Without that, a
+// backlog would cost a tape change for every file.
 pub data Policy { overdue_after: Seconds, turn: Seconds }
 
 pub fn replay(history: History, policy: Policy, lane: ExpressLane) -> Run {
@@ -28,10 +28,14 @@ pub fn replay(history: History, policy: Policy, lane: ExpressLane) -> Run {
   }
 
   // A mount is no use if a later request can take the tape out again before it's read.
-  claim before Library.start(state, decision) { unloads_fairly(state, policy, decision) }
+  claim before Library.start(state, decision) { unloads_fairly(state, policy, lane, decision) }
 
   // **An overdue request only loses its tape to an overdue request that's ahead of it.**
   claim before Library.start(state, decision) { spares_overdue_tapes(state, policy, decision) }
+
+  // **While an express file needs a mount, other tapes get no mount, and no more than their turn,**
+  // unless an express or overdue request needs them.
+  claim before Library.start(state, decision) { yields_to_express(state, policy, lane, decision) }
 
   // No read takes room that's in use, or that's held for the oldest request.
   claim before Library.start(state, decision) {
@@ -70,7 +74,8 @@ fn decide(state: Library, policy: Policy, lane: ExpressLane) -> Decision? {
     }
   }
 
-  claim if result is some(decision) { unloads_fairly(state, policy, decision) }
+  claim if result is some(decision) { unloads_fairly(state, policy, lane, decision) }
+  claim if result is some(decision) { yields_to_express(state, policy, lane, decision) }
 
   // Smaller files can't keep taking the room that the oldest overdue request needs.
   claim if result?.action is some(:read(file)) {
@@ -125,13 +130,20 @@ spec fn is_fair_to(overdue: Request, state: Library, policy: Policy, choice: Dec
   }
 }
 
-// A tape that someone needs is only unloaded for an overdue request that's ahead of theirs, or for
-// a batch while it's waiting for room.
-spec fn unloads_fairly(state: Library, policy: Policy, decision: Decision) -> Bool {
+// A tape that someone needs is only unloaded for an overdue request that's ahead of theirs, for a
+// batch while it's waiting for room, or for an express request once its turn is over.
+spec fn unloads_fairly(
+  state: Library,
+  policy: Policy,
+  lane: ExpressLane,
+  decision: Decision,
+) -> Bool {
   :mount(tape, _) = decision.action else return true
   drive = state.drives.all.get(decision.drive) else return false
   queue = state.requests.queue
-  gives_way_to_batch(state, policy, drive, tape) or every position, request in queue {
+  gives_way = gives_way_to_batch(state, policy, drive, tape)
+    or gives_way_to_express(state, policy, lane, drive, tape)
+  gives_way or every position, request in queue {
     drive.tape != request.file.tape or any earlier in 0..position {
       queue[earlier].file.tape == tape and is_owed_mount(state, policy, queue[earlier], state.now)
     }
@@ -395,7 +407,7 @@ fn mount_for_batch(state: Library, policy: Policy) -> Decision? {
   claim if result is some(decision) {
     decision.action is :mount(_, _)
       and state.allows(decision)
-      and unloads_fairly(state, policy, decision)
+      and unloads_fairly(state, policy, ExpressLane.closed(), decision)
   }
 
   claim if result is none {
@@ -426,6 +438,14 @@ fn spare_drive(state: Library, requests: [Request]) -> Size? {
 // As in the old queue, a mount takes the drive that has been idle longest, which is an empty one if
 // there is any.
 fn longest_idle(state: Library, may_take: fn(Drive) -> Bool) -> Size? {
+  claim if result is some(index) {
+    state.drives.all.get(index) is some(drive) and drive.idle_at <= state.now and may_take(drive)
+  }
+
+  claim if result is none {
+    every drive in state.drives.all { drive.idle_at > state.now or not may_take(drive) }
+  }
+
   all = state.drives.all
   var longest: Size? = none
   for index, drive in all {
