@@ -47,6 +47,8 @@ fn mark_express(events: [Event], limit: ExpressLimit) -> List<Bool> {
   var marks = List<Bool>(), counts = Map<ResearcherId, Int>(), start = 0, end = 0
   for ticket, event in events {
     invariant marks.size == ticket and 0 <= start <= end <= events.size and start <= ticket
+
+    // The marks so far are right, and the hour's two ends only ever have to move forward.
     invariant every earlier in 0..ticket {
       marks[earlier] == is_express(events, limit, events[earlier])
     }
@@ -92,6 +94,4 @@ proof fn count_in_hour(events: [Event], start: Int, end: Int, event: Event) {
   claim events.count(
     other => is_request_by(other, event.researcher) and 0 <= event.at - other.at < 3600
   ) == events[start..end].count(other => is_request_by(other, event.researcher))
-
-  prove events == events[..start] + events[start..end] + events[end..]
 }

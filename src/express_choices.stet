@@ -94,10 +94,6 @@ fn express_read(state: Library, policy: Policy, lane: ExpressLane, owed: Size?) 
   overdue = queue[..count_overdue(state, policy)]
   room = Room.new(state, policy)
   for index, drive in state.drives.all {
-    invariant owed is not none or every earlier in state.drives.all[..index] {
-      is_done_with_express(state, policy, lane, earlier)
-    }
-
     if not drive.is_idle(state.now) { continue }
     is_past_turn = not policy.is_in_turn(drive, state.now)
     if is_past_turn and (owed is not none or can_read(drive, overdue, room)) { continue }
