@@ -8,6 +8,7 @@ the first decision on which they differ, their tape changes and each researcher'
   batch of requests that fit on the disk, taken in the order they were asked for, and reads it in one
   sweep. Overdue requests get the next available mount, and disk space is held for the oldest. A drive
   that's waiting for room gives up its tape for a batch that fits, unless an overdue request needs it.
+  With `--express`, it favors people who only want a few files.
 
 The drives are all alike, so it's no difference which of them does a job. Two mounts do differ if they
 unload different tapes, and the report shows that, as in `0:10:00 drive 1 mounts T3 in place of T1`.
@@ -39,9 +40,26 @@ Dalia's single file paid for the others' batches. To favor long waits, at the co
     tmp/main --overdue 5m --turn 5m examples/morning.txt
 
 `--overdue` (4h by default) is how long a request waits before it's overdue. `--turn` (30m) is how long
-a newly loaded tape may go on starting reads while an overdue request needs its drive. `-` reads standard
-input. The exit code is 1 for a mistake in the history, 2 for a bad option or an unreadable file, and 3
-if the report couldn't be written.
+a newly loaded tape may go on starting reads while an overdue or express request needs its drive. `-`
+reads standard input. The exit code is 1 for a mistake in the history, 2 for a bad option or an unreadable
+file, and 3 if the report couldn't be written.
+
+## An express lane
+With `--express N`, a request is express if its researcher made at most N requests in the hour that ends
+with it. N is a whole number from 0 to 1000000, and the default of 0 means no express lane. The new queue
+reads express files first, and mounts their tapes before any batch, oldest first. For that it may unload
+a tape that still has files to read, once its turn is over. The old queue doesn't change.
+
+Three more rows in the report show what that gains, and what it costs the others:
+
+    $ tmp/main --express 1 examples/pull.txt
+    ...
+    Longest wait       0:18:04  0:18:02
+    Express requests         2        2
+    Express mean wait  0:16:26  0:03:48
+    Other mean wait    0:08:10  0:14:42
+
+Overdue requests still come first, so the express lane helps less once a pull is overdue.
 
 ## A history
 
@@ -57,17 +75,21 @@ before any request, and a file before its own. Names are compared byte for byte,
 two researchers, and a cancel by one does nothing for the other. NOTES.md has the finer rules.
 
 ## What's proved
-These hold all through the new queue's run, for any history that the parser accepts, and whatever times
-the C code returns:
+These hold all through the new queue's run, for any history that the parser accepts, with any `--express`,
+and whatever times the C code returns:
 - A tape is never in two drives, even while it's being loaded or unloaded.
 - A read starts only in an idle drive that has its tape, and when its file has room on disk. The file
   holds that room until `keep` after the end of its read, and no longer.
 - While an overdue request needs a mount, any mount is for a request at least as old. So is any read
   that starts after its tape's turn. A turn begins when the tape's mount ends, and nothing else renews it.
 - A tape that an overdue request needs is only unloaded for an overdue request that's ahead of it.
-- A tape that anyone else needs is only unloaded in that way too, or for a tape with a wanted file that
-  has room. That's only when none of its own wanted files has room, and no idle drive is empty or has a
-  tape that nobody needs.
+- A tape that anyone else needs is only unloaded in that way too, or in two others, when no idle drive is
+  empty or has a tape that nobody needs:
+  - For a tape with a wanted file that has room, if none of its own wanted files has room.
+  - For a tape with an express file that has room, if its own turn is over, it has no express file with
+    room, and no idle drive could give up its tape for lack of room.
+- While an express file has room and its tape is shelved, no drive starts a mount, or a read after its
+  tape's turn, unless an express or overdue request needs the tape that it mounts or reads.
 - A drive is never left idle when the rules in NOTES.md give it work, even in the second that a request
   becomes overdue. So unless an overdue request needs a mount, no drive sits idle while a file on a shelved
   tape is wanted and has room, except a drive whose own tape an overdue request needs.
@@ -76,6 +98,9 @@ the C code returns:
   than its file has been read, or it's canceled by its own researcher's cancel of that file.
 - A cancel leaves everyone else's requests in the same order, and leaves reads under way and files on
   disk alone.
+
+It's proved that a request is express just when its researcher made at most N requests in its hour. That's
+those less than 3600 seconds earlier, and all in its own second.
 
 The comparison is proved too: it finds a difference just when one queue made a decision that the other
 didn't make in any drive, and it's the earliest of those. The decision's number in the report is only tested.
@@ -87,7 +112,8 @@ are in order of time, and that each time from the C code is at least a second.
 ## What's only tested
 - That runs finish, and that a request is served in the very second that its file is ready.
 - Which batch, which drive and which file the new queue chooses, of those that the rules allow, and the
-  order of overdue requests that were made in the same second.
+  order of overdue requests that were made in the same second. That includes reading express files first,
+  and giving an express mount to the oldest express request.
 - All of the C code, so every rule for the old queue, and that both queues face the same library. The C
   code also checks on every run that no request is left over.
 - That runs with the same decisions have the same waits and the same count of tape changes.
@@ -101,4 +127,4 @@ On random histories:
 
 A million requests take 4 to 30 seconds and 250 to 350 MB, as long as the backlog stays small. Each
 decision scans the backlog, so time grows with its square: 30,000 requests that arrive at once take
-1 to 3 seconds, and 100,000 take nearly a minute.
+1 to 3 seconds, and 100,000 take nearly a minute. With `--express`, the times are about the same.
