@@ -1,7 +1,14 @@
 # Notes
 
 ## Open questions
-None.
+1. **What should happen to a file that's too big for the reserve?** If a file is larger than the disk less
+   `--reserve`, and isn't an express file, no read of it can leave the reserve free. The reserve's ticket
+   would have it wait forever, against rule 5. Rule 5 wins, as a last resort: the file is read once it's
+   the oldest request, it's overdue and the disk is empty. The other way is to refuse such a history.
+2. **Should express files stay out of the reserve while the oldest overdue request is waiting for room?**
+   They don't, since the ticket says that they may use it. They leave that request's own size free, but it
+   needs the reserve free too. So a steady stream of them can keep a large file waiting, and the pulls
+   behind it.
 
 ## Rules that must always hold
 1. A tape is never in two drives.
@@ -9,7 +16,7 @@ None.
 3. Overdue requests get the next available mount, oldest first, whatever `--express` is. (The old queue
    has no such rule.)
 4. Canceling my request never cancels anyone else's request for the same file.
-5. If I don't cancel, I get my file, whatever `--express` is.
+5. If I don't cancel, I get my file, whatever `--express` and `--reserve` are.
 6. Both queues face the same library and the same timing, so any difference comes from their choices.
 7. In the new queue, unless an overdue request needs a mount, no drive sits idle while a file on a shelved
    tape is wanted and has room, except a drive whose own tape an overdue request needs.
@@ -19,6 +26,9 @@ None.
    changes are the same in both.
 10. In the new queue, while an express file has room and its tape is shelved, no drive starts a mount, or a
     read after its tape's turn, unless an express or overdue request needs the tape that it mounts or reads.
+11. In the new queue, no read of a file that isn't an express file leaves less than the reserve free. The one
+    exception is a file that's too big for that even on an empty disk (question 1).
+12. The old queue's figures are the same whatever the reserve is.
 
 ## Other rules
 - A request is overdue once it has waited `--overdue`, which is 4h by default.
@@ -85,3 +95,15 @@ None.
 - An express mount is a tape change and starts a turn, and an express request becomes overdue, like any other.
 - When N is 1 or more, the report has the count of express requests, their mean wait and the others' mean
   wait. Both columns cover the same requests, canceled ones included. A mean of no requests is `-`.
+
+## Other rules, for the reserve
+- `--reserve SIZE` is written like a history's sizes, so it's one word and at most 1000P. It may be larger
+  than the disk. The default is 0, and anything more is a bad option unless `--express` is 1 or more.
+- In the new queue, a file that isn't an express file only has room if at least SIZE would still be free
+  once its read starts. Express files on the disk take up room like any others.
+- An express file may use the reserve, and so it has room for all who want it, express or not. It's an
+  ordinary file again if its last express request is canceled before the read starts.
+- That's what having room means in all of the new queue's rules. So a batch is sized to the room outside the
+  reserve, and a drive whose files are kept out by the reserve is waiting for room.
+- Room that's held for the oldest overdue request counts as taken. So any other file has to leave that
+  request's size free, and the reserve as well unless it's an express file.
