@@ -92,6 +92,21 @@ test "the new queue keeps every rule with an express lane" {
   audit_new_queue(sample, policy, pick(edit rng, [1, 2, 4, 8, 16, 1_000_000]))
 }
 
+test "the new queue keeps every rule with a reserve" {
+  var rng = random.new(each(0..1000))
+  sample = random_history(edit rng)
+
+  // No file is larger than 100G.
+  spare = sample.site.disk_size - 100_000_000_000
+  policy = Policy {
+    overdue_after: pick(edit rng, [0, 300, 1800, 14_400]),
+    turn: pick(edit rng, [0, 120, 1800]),
+    reserve: pick(edit rng, [spare / 10, spare / 2, spare]),
+  }
+
+  audit_new_queue(sample, policy, pick(edit rng, [1, 2, 4, 8, 16]))
+}
+
 // Here `stet test --for` tries new histories, and a deadline can fall between the other events.
 test "the new queue keeps every rule under any policy" (seed: u32, overdue_after: u16, turn: u16) {
   var rng = random.new(seed)

@@ -161,11 +161,12 @@ fn Backlog.ahead(self) -> [Event] { @queue[..@owed_mount() else @queue.size] }
 
 fn Backlog.fits(self, file: File) -> Bool { file.size <= @room_for(file) }
 
-// Room is held for the oldest request once it's overdue.
+// Room is held for the oldest request once it's overdue. Only an express file may use the reserve.
 fn Backlog.room_for(self, file: File) -> Int {
   oldest = @queue[0]
-  is_held = @is_overdue(oldest) and oldest.file != file
-  @free_room - if is_held { oldest.file.size } else { 0 }
+  held = if @is_overdue(oldest) and oldest.file != file { oldest.file.size } else { 0 }
+  is_express_file = @favored.any(request => request.file == file)
+  @free_room - held - if is_express_file { 0 } else { @policy.reserve }
 }
 
 // The requests that an idle drive may serve now.

@@ -3,7 +3,7 @@ part of new_queue
 
 // The request is express, and its file has room.
 spec fn is_favored(state: Library, policy: Policy, lane: ExpressLane, request: Request) -> Bool {
-  lane.has(request.ticket) and has_room(state, policy, request.file, state.now)
+  lane.has(request.ticket) and has_room(state, policy, lane, request.file, state.now)
 }
 
 // While an express file has room and its tape is shelved, a mount, or a read after its tape's turn,
@@ -47,7 +47,7 @@ spec fn gives_way_to_express(
     and not has_express_file(state, policy, lane, drive.tape)
     and has_had_turn(state, policy, drive)
     and every other in state.drives.all {
-      other.idle_at > state.now or not may_give_up_tape(state, policy, other, state.now)
+      other.idle_at > state.now or not may_give_up_tape(state, policy, lane, other, state.now)
     }
 }
 
@@ -81,7 +81,7 @@ fn express_read(state: Library, policy: Policy, lane: ExpressLane, owed: Size?) 
   claim if result is some(decision) {
     state.allows(decision)
       and decision.action is :read(file)
-      and has_room(state, policy, file, state.now)
+      and has_room(state, policy, lane, file, state.now)
       and has_express_file(state, policy, lane, file.tape)
       and (owed is none or state.now < state.drives.all[decision.drive].loaded_at + policy.turn)
   }
@@ -92,7 +92,7 @@ fn express_read(state: Library, policy: Policy, lane: ExpressLane, owed: Size?) 
 
   queue = state.requests.queue
   overdue = queue[..count_overdue(state, policy)]
-  room = Room.new(state, policy)
+  room = Room.new(state, policy, lane)
   for index, drive in state.drives.all {
     if not drive.is_idle(state.now) { continue }
     is_past_turn = not policy.is_in_turn(drive, state.now)
@@ -131,34 +131,34 @@ fn express_mount(state: Library, policy: Policy, lane: ExpressLane) -> Decision?
   }
 
   claim if result is none and needs_express_mount(state, policy, lane) {
-    has_no_drive_for_express(state, policy)
+    has_no_drive_for_express(state, policy, lane)
   }
 
-  room = Room.new(state, policy)
+  room = Room.new(state, policy, lane)
   oldest = try state.requests.queue.first_where(
     request => lane.has(request.ticket)
       and request.file.size <= room.open_to(request.file)
       and not state.drives.holds(request.file.tape)
   )
-  mount_in(state, try drive_for_express(state, policy), oldest.file.tape)
+  mount_in(state, try drive_for_express(state, policy, lane), oldest.file.tape)
 }
 
 // Takes a spare drive, or else one that's waiting for room, or else one whose turn is over. It's
 // never one whose tape an overdue request needs.
-fn drive_for_express(state: Library, policy: Policy) -> Size? {
+fn drive_for_express(state: Library, policy: Policy, lane: ExpressLane) -> Size? {
   claim if result is some(index) {
     state.drives.all.get(index) is some(drive)
       and drive.idle_at <= state.now
-      and is_of_first_kind(state, policy, drive)
+      and is_of_first_kind(state, policy, lane, drive)
   }
 
-  claim if result is none { has_no_drive_for_express(state, policy) }
+  claim if result is none { has_no_drive_for_express(state, policy, lane) }
 
   queue = state.requests.queue
   if spare_drive(state, queue) is some(spare) { return spare }
 
   overdue = queue[..count_overdue(state, policy)]
-  room = Room.new(state, policy)
+  room = Room.new(state, policy, lane)
   waiting =
     longest_idle(state, drive => not (is_needed(drive, overdue) or can_read(drive, queue, room)))
   waiting else longest_idle(
@@ -167,12 +167,12 @@ fn drive_for_express(state: Library, policy: Policy) -> Size? {
   )
 }
 
-spec fn is_of_first_kind(state: Library, policy: Policy, drive: Drive) -> Bool {
+spec fn is_of_first_kind(state: Library, policy: Policy, lane: ExpressLane, drive: Drive) -> Bool {
   all = state.drives.all
   queue = state.requests.queue
   has_spare = any index in 0..all.size { is_spare(state, index, queue) }
   has_waiting = any other in all {
-    other.idle_at <= state.now and may_give_up_tape(state, policy, other, state.now)
+    other.idle_at <= state.now and may_give_up_tape(state, policy, lane, other, state.now)
   }
 
   if has_spare {
@@ -180,16 +180,16 @@ spec fn is_of_first_kind(state: Library, policy: Policy, drive: Drive) -> Bool {
   }
 
   if has_waiting {
-    may_give_up_tape(state, policy, drive, state.now)
+    may_give_up_tape(state, policy, lane, drive, state.now)
   } else {
     has_had_turn(state, policy, drive)
   }
 }
 
-spec fn has_no_drive_for_express(state: Library, policy: Policy) -> Bool {
+spec fn has_no_drive_for_express(state: Library, policy: Policy, lane: ExpressLane) -> Bool {
   every drive in state.drives.all {
     drive.idle_at > state.now
-      or not (may_give_up_tape(state, policy, drive, state.now)
+      or not (may_give_up_tape(state, policy, lane, drive, state.now)
         or has_had_turn(state, policy, drive))
   }
 }

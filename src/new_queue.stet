@@ -12,8 +12,9 @@ import ./units { ByteCount, Seconds }
 
 // A request is overdue once it has waited `overdue_after`. For `turn` after a tape is loaded, its
 // drive may start reads that keep an overdue or express request from being mounted. Without that, a
-// backlog would cost a tape change for every file.
-pub data Policy { overdue_after: Seconds, turn: Seconds }
+// backlog would cost a tape change for every file. `reserve` is disk room that's kept for express
+// files.
+pub data Policy { overdue_after: Seconds, turn: Seconds, reserve: ByteCount = 0 }
 
 pub fn replay(history: History, policy: Policy, lane: ExpressLane) -> Run {
   proved require history.is_valid()
@@ -39,18 +40,18 @@ pub fn replay(history: History, policy: Policy, lane: ExpressLane) -> Run {
 
   // No read takes room that's in use, or that's held for the oldest request.
   claim before Library.start(state, decision) {
-    if decision.action is :read(file) { has_room(state, policy, file, state.now) }
+    if decision.action is :read(file) { has_room(state, policy, lane, file, state.now) }
   }
 
   // The clock never passes a second in which a drive had work to do. That includes the second in
   // which a request becomes overdue.
   claim before Library.advance(state, to) {
-    every second in state.now..to { has_no_work(state, policy, second) }
+    every second in state.now..to { has_no_work(state, policy, lane, second) }
   }
 
   // **A waiting tape doesn't block a drive,** unless an overdue request needs it.
   claim before Library.advance(state, to) {
-    every second in state.now..to { blocks_no_drive(state, policy, second) }
+    every second in state.now..to { blocks_no_drive(state, policy, lane, second) }
   }
 
   // **If I don't cancel, I get my file.** The first claim rules out a run that gives up on me.
@@ -83,18 +84,18 @@ fn decide(state: Library, policy: Policy, lane: ExpressLane) -> Decision? {
   }
 
   // **A drive is only left idle if there's no work that it may do.**
-  claim if result is none { has_no_work(state, policy, state.now) }
+  claim if result is none { has_no_work(state, policy, lane, state.now) }
 
   // Whatever the rules above make it wait for, it never waits for something that won't happen.
-  claim if result is none { not state.is_stalled() } by { stall_leaves_work(state, policy) }
+  claim if result is none { not state.is_stalled() } by { stall_leaves_work(state, policy, lane) }
 
   if not state.drives.all.any(drive => drive.is_idle(state.now)) { return none }
   overdue = overdue_position(state, policy)
   if choose_express(state, policy, lane, overdue) is some(express) { return express }
-  if choose_read(state, policy, overdue) is some(read) { return read }
+  if choose_read(state, policy, lane, overdue) is some(read) { return read }
   match overdue {
     some(position) => mount_for_overdue(state, position)
-    none => mount_for_batch(state, policy)
+    none => mount_for_batch(state, policy, lane)
   }
 }
 
@@ -141,7 +142,7 @@ spec fn unloads_fairly(
   :mount(tape, _) = decision.action else return true
   drive = state.drives.all.get(decision.drive) else return false
   queue = state.requests.queue
-  gives_way = gives_way_to_batch(state, policy, drive, tape)
+  gives_way = gives_way_to_batch(state, policy, lane, drive, tape)
     or gives_way_to_express(state, policy, lane, drive, tape)
   gives_way or every position, request in queue {
     drive.tape != request.file.tape or any earlier in 0..position {
@@ -151,22 +152,34 @@ spec fn unloads_fairly(
 }
 
 // The new tape has a file that fits, and no idle drive is empty or has a tape that nobody needs.
-spec fn gives_way_to_batch(state: Library, policy: Policy, drive: Drive, tape: TapeId) -> Bool {
+spec fn gives_way_to_batch(
+  state: Library,
+  policy: Policy,
+  lane: ExpressLane,
+  drive: Drive,
+  tape: TapeId,
+) -> Bool {
   queue = state.requests.queue
   fits = any request in queue {
-    request.file.tape == tape and has_room(state, policy, request.file, state.now)
+    request.file.tape == tape and has_room(state, policy, lane, request.file, state.now)
   }
 
   fits
-    and may_give_up_tape(state, policy, drive, state.now)
+    and may_give_up_tape(state, policy, lane, drive, state.now)
     and every index in 0..state.drives.all.size { not is_spare(state, index, queue) }
 }
 
 // Any requests for the drive's tape are for files that have no room, and none of them is overdue.
-spec fn may_give_up_tape(state: Library, policy: Policy, drive: Drive, at: Int) -> Bool {
+spec fn may_give_up_tape(
+  state: Library,
+  policy: Policy,
+  lane: ExpressLane,
+  drive: Drive,
+  at: Int,
+) -> Bool {
   every request in state.requests.queue {
     drive.tape != request.file.tape
-      or not (has_room(state, policy, request.file, at) or is_overdue(policy, request, at))
+      or not (has_room(state, policy, lane, request.file, at) or is_overdue(policy, request, at))
   }
 }
 
@@ -184,11 +197,11 @@ spec fn spares_overdue_tapes(state: Library, policy: Policy, decision: Decision)
 
 // Unless an overdue request needs a mount, a shelved file that has room only waits for drives that
 // are busy, or whose own tape an overdue request needs.
-spec fn blocks_no_drive(state: Library, policy: Policy, at: Int) -> Bool {
+spec fn blocks_no_drive(state: Library, policy: Policy, lane: ExpressLane, at: Int) -> Bool {
   queue = state.requests.queue
   is_mount_owed = any request in queue { is_owed_mount(state, policy, request, at) }
   is_mount_wanted = any request in queue {
-    is_shelved(state, request.file.tape) and has_room(state, policy, request.file, at)
+    is_shelved(state, request.file.tape) and has_room(state, policy, lane, request.file, at)
   }
 
   is_mount_owed or not is_mount_wanted or every drive in state.drives.all {
@@ -206,74 +219,117 @@ spec fn leaves_room_for_oldest(state: Library, policy: Policy, file: File, at: I
 }
 
 // This takes a time of its own, so that it can be asked of the seconds that a replay skips.
-spec fn has_no_work(state: Library, policy: Policy, at: Int) -> Bool {
+spec fn has_no_work(state: Library, policy: Policy, lane: ExpressLane, at: Int) -> Bool {
   every drive in state.drives.all {
-    has_nothing_to_read(state, policy, drive, at) and has_nothing_to_mount(state, policy, drive, at)
+    has_nothing_to_read(state, policy, lane, drive, at)
+      and has_nothing_to_mount(state, policy, lane, drive, at)
   }
 }
 
-spec fn has_nothing_to_read(state: Library, policy: Policy, drive: Drive, at: Int) -> Bool {
+spec fn has_nothing_to_read(
+  state: Library,
+  policy: Policy,
+  lane: ExpressLane,
+  drive: Drive,
+  at: Int,
+) -> Bool {
   drive.idle_at > at or every position in 0..state.requests.queue.size {
-    not may_read(state, policy, drive, position, at)
+    not may_read(state, policy, lane, drive, position, at)
   }
 }
 
-spec fn has_nothing_to_mount(state: Library, policy: Policy, drive: Drive, at: Int) -> Bool {
+spec fn has_nothing_to_mount(
+  state: Library,
+  policy: Policy,
+  lane: ExpressLane,
+  drive: Drive,
+  at: Int,
+) -> Bool {
   drive.idle_at > at or every position in 0..state.requests.queue.size {
-    not may_mount(state, policy, drive, position, at)
+    not may_mount(state, policy, lane, drive, position, at)
   }
 }
 
 // A file that has room may be read, unless the tape's turn is over and an earlier request is owed
 // a mount.
-spec fn may_read(state: Library, policy: Policy, drive: Drive, position: Int, at: Int) -> Bool {
+spec fn may_read(
+  state: Library,
+  policy: Policy,
+  lane: ExpressLane,
+  drive: Drive,
+  position: Int,
+  at: Int,
+) -> Bool {
   queue = state.requests.queue
   request = queue.get(position) else return false
   drive.tape == request.file.tape
-    and has_room(state, policy, request.file, at)
+    and has_room(state, policy, lane, request.file, at)
     and (at < drive.loaded_at + policy.turn
       or every earlier in 0..position { not is_owed_mount(state, policy, queue[earlier], at) })
 }
 
 // An overdue request may take any drive whose tape no earlier request needs. Another needs room
 // for its file, and a drive whose tape nobody needs, or that may give it up.
-spec fn may_mount(state: Library, policy: Policy, drive: Drive, position: Int, at: Int) -> Bool {
+spec fn may_mount(
+  state: Library,
+  policy: Policy,
+  lane: ExpressLane,
+  drive: Drive,
+  position: Int,
+  at: Int,
+) -> Bool {
   queue = state.requests.queue
   request = queue.get(position) else return false
   if is_owed_mount(state, policy, request, at) {
     every earlier in 0..position { drive.tape != queue[earlier].file.tape }
   } else {
     is_shelved(state, request.file.tape)
-      and has_room(state, policy, request.file, at)
-      and may_give_up_tape(state, policy, drive, at)
+      and has_room(state, policy, lane, request.file, at)
+      and may_give_up_tape(state, policy, lane, drive, at)
   }
 }
 
-spec fn has_room(state: Library, policy: Policy, file: File, at: Int) -> Bool {
-  state.disk.used + file.size <= state.disk.size and leaves_room_for_oldest(state, policy, file, at)
+spec fn has_room(state: Library, policy: Policy, lane: ExpressLane, file: File, at: Int) -> Bool {
+  state.disk.used + file.size <= state.disk.size
+    and leaves_room_for_oldest(state, policy, file, at)
+    and (is_express_file(state, lane, file) or leaves_reserve(state, policy, file, at))
+}
+
+spec fn is_express_file(state: Library, lane: ExpressLane, file: File) -> Bool {
+  any request in state.requests.queue { request.file.id == file.id and lane.has(request.ticket) }
+}
+
+// Room that's held for the oldest request counts as taken.
+spec fn leaves_reserve(state: Library, policy: Policy, file: File, at: Int) -> Bool {
+  held = match state.requests.queue.first() {
+    some(oldest) if is_overdue(policy, oldest, at) and oldest.file != file => oldest.file.size
+    else => 0
+  }
+
+  state.disk.used + held + file.size + policy.reserve <= state.disk.size
 }
 
 // With the disk empty and every drive idle, some job may always start.
-proof fn stall_leaves_work(state: Library, policy: Policy) {
-  claim if state.is_stalled() { not has_no_work(state, policy, state.now) }
+proof fn stall_leaves_work(state: Library, policy: Policy, lane: ExpressLane) {
+  claim if state.is_stalled() { not has_no_work(state, policy, lane, state.now) }
 
   if not state.is_stalled() { return }
   queue = state.requests.queue
 
   // The oldest request's file has room, so it may be read if its tape is in a drive.
   prove every drive in state.drives.all {
-    if drive.tape == queue[0].file.tape { may_read(state, policy, drive, 0, state.now) }
+    if drive.tape == queue[0].file.tape { may_read(state, policy, lane, drive, 0, state.now) }
   }
 
   first = state.drives.all[0]
   if is_owed_mount(state, policy, queue[0], state.now) {
     // Nobody is ahead of it, so it may take any drive.
-    prove may_mount(state, policy, first, 0, state.now)
+    prove may_mount(state, policy, lane, first, 0, state.now)
   } else if is_shelved(state, queue[0].file.tape) {
     // Nothing is overdue, so no room is held. A drive may read for whoever needs it, or is spare.
     match queue.find_where(request => first.tape == request.file.tape) {
-      some(position) => prove may_read(state, policy, first, position, state.now)
-      none => prove may_mount(state, policy, first, 0, state.now)
+      some(position) => prove may_read(state, policy, lane, first, position, state.now)
+      none => prove may_mount(state, policy, lane, first, 0, state.now)
     }
   }
 }
@@ -312,12 +368,13 @@ fn next_deadline(state: Library, policy: Policy) -> Seconds? {
   if deadline > state.now { deadline } else { none }
 }
 
-// The disk's free space, some of which is held for the oldest request once that's overdue.
-type Room { free: ByteCount, held_for: File? }
+// The disk's free space, some of which is held for the oldest request once that's overdue. Only
+// the `exempt` files may use the reserve.
+type Room { free: ByteCount, held_for: File?, reserve: ByteCount, exempt: Set<FileId> }
 
-fn Room.new(state: Library, policy: Policy) -> Room {
+fn Room.new(state: Library, policy: Policy, lane: ExpressLane) -> Room {
   claim every file: File {
-    (file.size <= result.open_to(file)) == has_room(state, policy, file, state.now)
+    (file.size <= result.open_to(file)) == has_room(state, policy, lane, file, state.now)
   }
 
   held_for = match state.requests.queue.first() {
@@ -325,31 +382,43 @@ fn Room.new(state: Library, policy: Policy) -> Room {
     else => none
   }
 
-  Room { free: state.disk.room(), held_for }
+  // With no reserve, this saves scanning the backlog.
+  exempt = if policy.reserve == 0 { Set<FileId>() } else { express_files(state, lane) }
+  Room { free: state.disk.room(), held_for, reserve: policy.reserve, exempt }
+}
+
+fn express_files(state: Library, lane: ExpressLane) -> Set<FileId> {
+  var files = Set<FileId>()
+  for request in state.requests.queue {
+    if lane.has(request.ticket) { files.add(request.file.id) }
+  }
+
+  files
 }
 
 fn Room.open_to(self, file: File) -> Int {
-  if @held_for is some(other) and other != file { @free - other.size } else { @free }
+  unheld = if @held_for is some(other) and other != file { @free - other.size } else { @free }
+  if @exempt.has(file.id) { unheld } else { unheld - @reserve }
 }
 
 // During its turn, a tape is simply read in order. After that its overdue requests go first, and
 // none is read that came after an overdue request that needs a mount.
-fn choose_read(state: Library, policy: Policy, overdue: Size?) -> Decision? {
+fn choose_read(state: Library, policy: Policy, lane: ExpressLane, overdue: Size?) -> Decision? {
   proved require overdue
     == state.requests.queue.find_where(request => is_owed_mount(state, policy, request, state.now))
   claim if result is none {
-    every drive in state.drives.all { has_nothing_to_read(state, policy, drive, state.now) }
+    every drive in state.drives.all { has_nothing_to_read(state, policy, lane, drive, state.now) }
   }
 
   queue = state.requests.queue
   ahead_of_overdue = queue[..overdue else queue.size]
   urgent_count = ahead_of_overdue.partition_point(request => policy.deadline(request) <= state.now)
   urgent = ahead_of_overdue[..urgent_count]
-  room = Room.new(state, policy)
+  room = Room.new(state, policy, lane)
   for index, drive in state.drives.all {
     // A drive is only passed over if it has nothing that it may read.
     invariant every earlier in state.drives.all[..index] {
-      has_nothing_to_read(state, policy, earlier, state.now)
+      has_nothing_to_read(state, policy, lane, earlier, state.now)
     }
 
     if not drive.is_idle(state.now) { continue }
@@ -395,29 +464,30 @@ fn mount_for_overdue(state: Library, position: Size) -> Decision? {
 
 // No drive has anything to read by now, so an idle one whose tape is needed is waiting for room.
 // If there's no other, it gives up that tape, unless an overdue request needs it.
-fn mount_for_batch(state: Library, policy: Policy) -> Decision? {
+fn mount_for_batch(state: Library, policy: Policy, lane: ExpressLane) -> Decision? {
   proved require every request in state.requests.queue {
     not is_owed_mount(state, policy, request, state.now)
   }
 
   proved require every drive in state.drives.all {
-    has_nothing_to_read(state, policy, drive, state.now)
+    has_nothing_to_read(state, policy, lane, drive, state.now)
   }
 
   claim if result is some(decision) {
-    decision.action is :mount(_, _)
+    decision.action is :mount(tape, _)
       and state.allows(decision)
-      and unloads_fairly(state, policy, ExpressLane.closed(), decision)
+      and (is_spare(state, decision.drive, state.requests.queue)
+        or gives_way_to_batch(state, policy, lane, state.drives.all[decision.drive], tape))
   }
 
   claim if result is none {
-    every drive in state.drives.all { has_nothing_to_mount(state, policy, drive, state.now) }
+    every drive in state.drives.all { has_nothing_to_mount(state, policy, lane, drive, state.now) }
   }
 
   queue = state.requests.queue
   overdue_count = count_overdue(state, policy)
   drive = spare_drive(state, queue) else try spare_drive(state, queue[..overdue_count])
-  tape = try best_batch(state, Room.new(state, policy))
+  tape = try best_batch(state, Room.new(state, policy, lane))
   mount_in(state, drive, tape)
 }
 

@@ -7,8 +7,14 @@ fn play(
   overdue: Period = 4h,
   turn: Period = 30m,
   limit: ExpressLimit = 0,
+  reserve: Str = "0",
 ) -> Transcript {
-  policy = Policy { overdue_after: overdue.seconds(), turn: turn.seconds() }
+  policy = Policy {
+    overdue_after: overdue.seconds(),
+    turn: turn.seconds(),
+    reserve: units.parse_bytes(reserve) else panic("the reserve isn't a size"),
+  }
+
   sample.transcript(parsed => replay(parsed, policy, ExpressLane(parsed, limit)))
 }
 
@@ -330,4 +336,57 @@ test "an express mount takes a spare drive, then one that waits for room, then o
   sample = Sample { drives: 2, disk: "40G", events: events.map(event => event[..]) }
   expect play(sample, turn: 40s, limit: 1).decisions[4]
     == "0:02:10 drive {drive} mounts C in place of {tape}"
+}
+
+test "an ordinary file has to leave the reserve free, and exactly that is enough" {
+  sample = Sample { disk: "30G", events: ["0:00 request ann a1", "0:00 request ann a2"] }
+
+  expect play(sample, limit: 1, reserve: "10G").decisions[2] == "0:02:10 drive 1 reads a2"
+  expect play(sample, limit: 1, reserve: "10000000001").decisions[2] == "0:12:10 drive 1 reads a2"
+}
+
+test "a file may only use the reserve while an express request is waiting for it" {
+  var events: List<Str> = ["0:00 request ann a1", "0:00 request ann b1", "0:03 request bo b1"]
+  shared = play(Sample { disk: "20G", events }, limit: 1, reserve: "10G")
+  expect shared.outcomes[1..] == ["ann served 0:06:16", "bo served 0:06:16"]
+
+  events.push("0:04 cancel bo b1")
+  canceled = play(Sample { disk: "20G", events }, limit: 1, reserve: "10G")
+  expect canceled.decisions[3] == "0:12:10 drive 1 reads b1"
+}
+
+test "an overdue request has room in the reserve if a later express request shares its file" {
+  events: List<Str> = [
+    "0:00 request ann a1",
+    "0:00 request ann a2",
+    "0:00 request ann b1",
+    "0:05 request bo a2",
+  ]
+
+  // The turn is over and b1 is owed a mount, so a2 is read for Ann, and not as an express read.
+  played = play(Sample { disk: "20G", events }, overdue: 0s, turn: 0s, limit: 1, reserve: "10G")
+  expect played.decisions[2] == "0:05:00 drive 1 reads a2"
+}
+
+test "a drive whose files are kept out by the reserve gives up its tape" {
+  events: List<Str> = [
+    "0:00 request ann a1",
+    "0:01 request ann a_big",
+    "0:01 request ann b1",
+    "0:01 request ann b2",
+  ]
+
+  sample = Sample { disk: "40G", events }
+  expect order(play(sample, limit: 1)) == "A a1 a_big B b1 b2"
+  expect order(play(sample, limit: 1, reserve: "10G")) == "A a1 B b1 b2 A a_big"
+}
+
+// At 0:05 there's 40G free, and 30G of it is held for a_big, which needs the reserve as well.
+test "an ordinary file leaves the reserve on top of the held room, and an express file needn't" {
+  (asker, read) = each(("ann", "0:12:10 drive 1 reads a_big"), ("bo", "0:05:00 drive 1 reads a2"))
+  late = "0:05 request {asker} a2"
+  events: List<Str> = ["0:00 request ann a1", "0:00 request ann a_big", late]
+
+  played = play(Sample { disk: "50G", events }, overdue: 3m, limit: 1, reserve: "20G")
+  expect played.decisions[2] == read
 }
