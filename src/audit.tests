@@ -95,13 +95,14 @@ test "the new queue keeps every rule with an express lane" {
 test "the new queue keeps every rule with a reserve" {
   var rng = random.new(each(0..1000))
   sample = random_history(edit rng)
+  disk = sample.site.disk_size
 
-  // No file is larger than 100G.
-  spare = sample.site.disk_size - 100_000_000_000
+  // No file is larger than 100G, so it takes more than `spare` to make one too big for the reserve.
+  spare = disk - 100_000_000_000
   policy = Policy {
     overdue_after: pick(edit rng, [0, 300, 1800, 14_400]),
     turn: pick(edit rng, [0, 120, 1800]),
-    reserve: pick(edit rng, [spare / 10, spare / 2, spare]),
+    reserve: pick(edit rng, [spare / 10, spare / 2, spare, spare + 1, disk / 2, disk, 2 * disk]),
   }
 
   audit_new_queue(sample, policy, pick(edit rng, [1, 2, 4, 8, 16]))
@@ -114,4 +115,7 @@ test "the new queue keeps every rule under any policy" (seed: u32, overdue_after
   policy = Policy { overdue_after, turn }
   audit_new_queue(sample, policy)
   audit_new_queue(sample, policy, 1 + rng.below(16))
+
+  reserve = rng.below(sample.site.disk_size)
+  audit_new_queue(sample, Policy { ..policy, reserve }, 1 + rng.below(16))
 }

@@ -161,12 +161,17 @@ fn Backlog.ahead(self) -> [Event] { @queue[..@owed_mount() else @queue.size] }
 
 fn Backlog.fits(self, file: File) -> Bool { file.size <= @room_for(file) }
 
-// Room is held for the oldest request once it's overdue. Only an express file may use the reserve.
+// Room is held for the oldest request once it's overdue. Only an express file may use the reserve,
+// or that request's file on an empty disk, if it could never be read otherwise.
 fn Backlog.room_for(self, file: File) -> Int {
   oldest = @queue[0]
   held = if @is_overdue(oldest) and oldest.file != file { oldest.file.size } else { 0 }
+  is_last_resort = @is_overdue(oldest)
+    and oldest.file == file
+    and @free_room == @scene.site.disk_size
+    and @free_room - file.size < @policy.reserve
   is_express_file = @favored.any(request => request.file == file)
-  @free_room - held - if is_express_file { 0 } else { @policy.reserve }
+  @free_room - held - if is_express_file or is_last_resort { 0 } else { @policy.reserve }
 }
 
 // The requests that an idle drive may serve now.

@@ -87,7 +87,9 @@ fn decide(state: Library, policy: Policy, lane: ExpressLane) -> Decision? {
   claim if result is none { has_no_work(state, policy, lane, state.now) }
 
   // Whatever the rules above make it wait for, it never waits for something that won't happen.
-  claim if result is none { not state.is_stalled() } by { stall_leaves_work(state, policy, lane) }
+  claim if result is none and state.is_stalled() { awaits_last_resort(state, policy) } by {
+    stall_leaves_work(state, policy, lane)
+  }
 
   if not state.drives.all.any(drive => drive.is_idle(state.now)) { return none }
   overdue = overdue_position(state, policy)
@@ -292,11 +294,29 @@ spec fn may_mount(
 spec fn has_room(state: Library, policy: Policy, lane: ExpressLane, file: File, at: Int) -> Bool {
   state.disk.used + file.size <= state.disk.size
     and leaves_room_for_oldest(state, policy, file, at)
-    and (is_express_file(state, lane, file) or leaves_reserve(state, policy, file, at))
+    and (leaves_reserve(state, policy, file, at)
+      or is_express_file(state, lane, file)
+      or is_last_resort(state, policy, file, at))
 }
 
 spec fn is_express_file(state: Library, lane: ExpressLane, file: File) -> Bool {
   any request in state.requests.queue { request.file.id == file.id and lane.has(request.ticket) }
+}
+
+// The file could never leave the reserve free. It's the oldest request's, which is overdue, and the
+// disk is empty.
+spec fn is_last_resort(state: Library, policy: Policy, file: File, at: Int) -> Bool {
+  oldest = state.requests.queue.first() else return false
+  oldest.file.id == file.id
+    and oldest.file.size + policy.reserve > state.disk.size
+    and is_overdue(policy, oldest, at)
+    and state.disk.used == 0
+}
+
+// The oldest request's file could never leave the reserve free, and it isn't overdue yet.
+spec fn awaits_last_resort(state: Library, policy: Policy) -> Bool {
+  oldest = state.requests.queue.first() else return false
+  oldest.file.size + policy.reserve > state.disk.size and not is_overdue(policy, oldest, state.now)
 }
 
 // Room that's held for the oldest request counts as taken.
@@ -309,11 +329,13 @@ spec fn leaves_reserve(state: Library, policy: Policy, file: File, at: Int) -> B
   state.disk.used + held + file.size + policy.reserve <= state.disk.size
 }
 
-// With the disk empty and every drive idle, some job may always start.
+// With the disk empty and every drive idle, some job may start, now or at the oldest's deadline.
 proof fn stall_leaves_work(state: Library, policy: Policy, lane: ExpressLane) {
-  claim if state.is_stalled() { not has_no_work(state, policy, lane, state.now) }
+  claim if state.is_stalled() and has_no_work(state, policy, lane, state.now) {
+    awaits_last_resort(state, policy)
+  }
 
-  if not state.is_stalled() { return }
+  if not state.is_stalled() or awaits_last_resort(state, policy) { return }
   queue = state.requests.queue
 
   // The oldest request's file has room, so it may be read if its tape is in a drive.
@@ -362,8 +384,19 @@ fn count_overdue(state: Library, policy: Policy) -> Size {
   state.requests.queue.partition_point(request => request.asked_at <= cutoff)
 }
 
-// A request that becomes overdue may take a drive that's waiting for room.
+// Such a file can't leave the reserve free even on an empty disk.
+fn is_oversized(state: Library, policy: Policy, file: File) -> Bool {
+  file.size > state.disk.size - policy.reserve
+}
+
+// A request that becomes overdue may take a drive that's waiting for room. If it's the oldest and
+// its file is oversized, it may get room too.
 fn next_deadline(state: Library, policy: Policy) -> Seconds? {
+  oldest = try state.requests.queue.first()
+  if is_oversized(state, policy, oldest.file) and policy.deadline(oldest) > state.now {
+    return policy.deadline(oldest)
+  }
+
   deadline = policy.deadline(state.requests.queue[try oldest_shelved(state)])
   if deadline > state.now { deadline } else { none }
 }
@@ -383,7 +416,13 @@ fn Room.new(state: Library, policy: Policy, lane: ExpressLane) -> Room {
   }
 
   // With no reserve, this saves scanning the backlog.
-  exempt = if policy.reserve == 0 { Set<FileId>() } else { express_files(state, lane) }
+  var exempt = if policy.reserve == 0 { Set<FileId>() } else { express_files(state, lane) }
+
+  // An oversized file would otherwise wait forever. It takes as little of the reserve as it can.
+  if held_for is some(file) and is_oversized(state, policy, file) and state.disk.used == 0 {
+    exempt.add(file.id)
+  }
+
   Room { free: state.disk.room(), held_for, reserve: policy.reserve, exempt }
 }
 
