@@ -1,4 +1,4 @@
-// which-tape [--overdue TIME] [--turn TIME] [--express N] HISTORY
+// which-tape [--overdue TIME] [--turn TIME] [--express N] [--reserve SIZE] HISTORY
 //
 // Runs a request history through the old recall queue and the new one, and compares them.
 import cli
@@ -9,7 +9,7 @@ import ./new_queue { Policy }
 import ./old_queue
 import ./parser
 import ./report { Comparison }
-import ./units { Period }
+import ./units { Period, SizeOption }
 
 // Compares two tape recall queues on a history of requests.
 data Options {
@@ -17,10 +17,15 @@ data Options {
   overdue: Period = 4h,  // how long a request waits before it gets the next mount
   turn: Period = 30m,  // how long a newly loaded tape may keep overdue or express requests waiting
   express: ExpressLimit = 0,  // favor those who made at most N requests in the last hour
-}
+  reserve: SizeOption = SizeOption { bytes: 0 },  // keep this much disk free for express files
+} where reserve.bytes == 0 or express > 0, "--reserve needs an express lane, so add --express N"
 
 Options is cli.Cli {
-  history as "HISTORY", overdue as "--overdue TIME", turn as "--turn TIME", express as "--express N"
+  history as "HISTORY",
+  overdue as "--overdue TIME",
+  turn as "--turn TIME",
+  express as "--express N",
+  reserve as "--reserve SIZE"
 }
 
 fn main() -> u8 {
@@ -34,7 +39,12 @@ fn main() -> u8 {
     return complain(1, "line {invalid.number}: {invalid.problem.message}")
   }
 
-  policy = Policy { overdue_after: options.overdue.seconds(), turn: options.turn.seconds() }
+  policy = Policy {
+    overdue_after: options.overdue.seconds(),
+    turn: options.turn.seconds(),
+    reserve: options.reserve.bytes,
+  }
+
   lane = ExpressLane(history, options.express)
   old_run = old_queue.replay(history)
   new_run = new_queue.replay(history, policy, lane)

@@ -170,3 +170,47 @@ test "--express only takes a whole number from 0 to 1000000" with scenarios {
     expect refused.exit_code == 2 and refused.stdout == "" and refused.stderr.contains("--express")
   })
 }
+
+test "--reserve 0 is the default, and needs no express lane" with scenarios {
+  with_tool(() => {
+    expect run_command("--reserve {each("0", "0G")} -", input: interleaved())
+      == CommandResult { stdout: interleaved_report }
+  })
+}
+
+test "a reserve is refused with --express 0, before the history is read" with scenarios {
+  with_tool(() => {
+    refused = run_command("--express 0 --reserve 1 lost")
+    expect refused.exit_code == 2 and refused.stdout == "" and refused.stderr.contains("--express")
+  })
+}
+
+test "--reserve only takes a size that a history could have" with scenarios {
+  size = each("-1", "-1G", "0.5", "G", "10%", "'2 G'", "", "1001P", "99999999999999999999")
+
+  with_tool(() => {
+    refused = run_command("--express 1 --reserve={size} -", input: interleaved())
+    expect refused.exit_code == 2 and refused.stdout == ""
+    expect refused.stderr.contains("--reserve") and refused.stderr.contains("has to be a size")
+  })
+}
+
+// The old queue's figures in a report with an express lane, from its totals and then its
+// researchers.
+fn old_figures(report: Str) -> List<Str> {
+  rows = report.lines().map(line => line.words().list())
+  totals = rows.find_where(row => row.starts_with(["Tape", "changes"])) else panic("no totals")
+  rows[totals..totals + 8].map(row => row[row.size - 2])
+    + rows[totals + 11..].flat_map(row => [row[1], row[2], row[4], row[6]])
+}
+
+test "the old queue's figures are the same whatever the reserve is" with scenarios {
+  reserve = each("981G", "0.99T", "931GiB", "1T", "1000P")
+
+  with_tool(() => {
+    without = run_command("--express 1 -", input: interleaved())
+    reserved = run_command("--express 1 --reserve {reserve} -", input: interleaved())
+    expect reserved.stdout != without.stdout
+    expect old_figures(reserved.stdout) == old_figures(without.stdout)
+  })
+}

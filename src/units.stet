@@ -27,6 +27,21 @@ pub fn parse_bytes(text: Str) -> ByteCount? {
   ByteCount.of(try settings.SizeBase.decimal.parse_size(text))
 }
 
+// A size on the command line. As in a history, it's one word.
+pub data SizeOption { bytes: ByteCount }
+
+pub SizeOption is Shown {
+  fn text(self) -> Text { "{@bytes}" }
+}
+
+pub SizeOption is FromText {
+  misfit = "has to be a size up to 1000P, such as 500G"
+
+  fn read(text: Str) -> SizeOption? {
+    if text.has(' ') { none } else { SizeOption { bytes: try parse_bytes(text) } }
+  }
+}
+
 // Reads H:MM or H:MM:SS. The hours go on past 24.
 pub fn parse_clock(text: Str) -> Seconds? {
   (hours_text, rest) = text.cut(':')
