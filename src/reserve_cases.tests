@@ -1,0 +1,224 @@
+// The owner's own cases for the reserve.
+import server/scenarios { run_command, write_file }
+import ./cases { expect_report }
+import ./main
+
+// Ann's three files are just the size of the disk.
+const full_disk = """
+  drives 1
+  disk 100G
+  keep 1h
+  file a1 T1 0 40G
+  file a2 T1 40G 40G
+  file a3 T1 80G 20G
+  file b T2 0 10G
+  0:00 request ann a1
+  0:00 request ann a2
+  0:00 request ann a3
+  0:20 request bo b
+  """
+
+fn expect_bad_option(arguments: Str, option: Str) {
+  scenarios.run(main.main, autostart: false, () => {
+    write_file("history.txt", full_disk)
+    refused = run_command(arguments)
+    expect refused.exit_code == 2 and refused.stdout == "" and refused.stderr.contains(option)
+  })
+}
+
+test "a pull stops short of the reserve, and an express request uses it" with scenarios {
+  report = """
+    The queues first differ at decision 4:
+      old  0:06:50 drive 1 reads a3
+      new  0:20:00 drive 1 mounts T2 in place of T1
+
+                           Old      New
+    Tape changes             2        3
+    Requests served          4        4
+    Requests canceled        0        0
+    Mean wait          0:16:39  0:20:38
+    Longest wait       0:47:27  1:08:13
+    Express requests         1        1
+    Express mean wait  0:47:27  0:03:17
+    Other mean wait    0:06:23  0:26:24
+
+                              Old      New  Old mean  New mean      Old      New
+    Researcher  Requests  cancels  cancels      wait      wait  longest  longest
+    ann                3        0        0   0:06:23   0:26:24  0:08:10  1:08:13
+    bo                 1        0        0   0:47:27   0:03:17  0:47:27  0:03:17
+
+    """
+  expect_report("--express 1 --reserve 20G history.txt", full_disk, report)
+}
+
+test "with a reserve of 0, a pull fills the disk as before" with scenarios {
+  report = """
+    The two queues made the same decisions.
+
+                           Old      New
+    Tape changes             2        2
+    Requests served          4        4
+    Requests canceled        0        0
+    Mean wait          0:16:39  0:16:39
+    Longest wait       0:47:27  0:47:27
+    Express requests         1        1
+    Express mean wait  0:47:27  0:47:27
+    Other mean wait    0:06:23  0:06:23
+
+                              Old      New  Old mean  New mean      Old      New
+    Researcher  Requests  cancels  cancels      wait      wait  longest  longest
+    ann                3        0        0   0:06:23   0:06:23  0:08:10  0:08:10
+    bo                 1        0        0   0:47:27   0:47:27  0:47:27  0:47:27
+
+    """
+  expect_report("--express 1 --reserve 0 history.txt", full_disk, report)
+}
+
+test "one byte short of the reserve isn't enough" with scenarios {
+  report = """
+    The queues first differ at decision 3:
+      old  0:04:10 drive 1 reads a2
+      new  0:04:10 drive 1 reads a3
+
+                           Old      New
+    Tape changes             2        3
+    Requests served          4        4
+    Requests canceled        0        0
+    Mean wait          0:16:39  0:20:39
+    Longest wait       0:47:27  1:09:32
+    Express requests         1        1
+    Express mean wait  0:47:27  0:03:17
+    Other mean wait    0:06:23  0:26:26
+
+                              Old      New  Old mean  New mean      Old      New
+    Researcher  Requests  cancels  cancels      wait      wait  longest  longest
+    ann                3        0        0   0:06:23   0:26:26  0:08:10  1:09:32
+    bo                 1        0        0   0:47:27   0:03:17  0:47:27  0:03:17
+
+    """
+  expect_report("--express 1 --reserve 20000000001 history.txt", full_disk, report)
+}
+
+test "an express file on the disk doesn't make the reserve smaller" with scenarios {
+  history = """
+    drives 1
+    disk 100G
+    keep 1h
+    file a1 T1 0 40G
+    file a2 T1 40G 40G
+    file b T2 0 10G
+    0:00 request bo b
+    0:10 request ann a1
+    0:10 request ann a2
+    """
+  report = """
+    The queues first differ at decision 5:
+      old  0:15:16 drive 1 reads a2
+      new  1:02:10 drive 1 reads a2
+
+                           Old      New
+    Tape changes             2        2
+    Requests served          3        3
+    Requests canceled        0        0
+    Mean wait          0:05:07  0:20:45
+    Longest wait       0:07:56  0:54:50
+    Express requests         1        1
+    Express mean wait  0:02:10  0:02:10
+    Other mean wait    0:06:36  0:30:03
+
+                              Old      New  Old mean  New mean      Old      New
+    Researcher  Requests  cancels  cancels      wait      wait  longest  longest
+    ann                2        0        0   0:06:36   0:30:03  0:07:56  0:54:50
+    bo                 1        0        0   0:02:10   0:02:10  0:02:10  0:02:10
+
+    """
+  expect_report("--express 1 --reserve 20G history.txt", history, report)
+}
+
+test "a shared file may use the reserve, until its express request is canceled" with scenarios {
+  history = """
+    drives 1
+    disk 100G
+    keep 1h
+    file a1 T1 0 60G
+    file a2 T2 0 20G
+    file a3 T3 0 20G
+    0:00 request ann a1
+    0:00 request ann a2
+    0:00 request ann a3
+    0:10 request bo a2
+    0:20 request cy a3
+    0:21 cancel cy a3
+    """
+  report = """
+    The queues first differ at decision 3:
+      old  0:05:30 drive 1 mounts T2 in place of T1
+      new  0:10:00 drive 1 mounts T2 in place of T1
+
+                           Old      New
+    Tape changes             3        3
+    Requests served          5        4
+    Requests canceled        0        1
+    Mean wait          0:05:40  0:18:15
+    Longest wait       0:13:23  1:06:50
+    Express requests         2        2
+    Express mean wait  0:00:00  0:02:29
+    Other mean wait    0:09:27  0:28:46
+
+                              Old      New  Old mean  New mean      Old      New
+    Researcher  Requests  cancels  cancels      wait      wait  longest  longest
+    ann                3        0        0   0:09:27   0:28:46  0:13:23  1:06:50
+    bo                 1        0        0   0:00:00   0:03:57  0:00:00  0:03:57
+    cy                 1        0        1   0:00:00   0:01:00  0:00:00  0:01:00
+
+    """
+  expect_report("--express 1 --reserve 0.03T history.txt", history, report)
+}
+
+test "a batch is sized to the room outside the reserve" with scenarios {
+  history = """
+    drives 1
+    disk 100G
+    keep 1h
+    file a1 T1 0 30G
+    file a2 T1 30G 30G
+    file a3 T1 60G 30G
+    file d1 T2 0 10G
+    file d2 T2 10G 10G
+    0:00 request ann a1
+    0:00 request ann a2
+    0:00 request ann a3
+    0:00 request di d1
+    0:00 request di d2
+    """
+  report = """
+    The queues first differ at decision 1:
+      old  0:00:00 drive 1 mounts T1
+      new  0:00:00 drive 1 mounts T2
+
+                           Old      New
+    Tape changes             2        2
+    Requests served          5        5
+    Requests canceled        0        0
+    Mean wait          0:18:17  0:42:40
+    Longest wait       1:04:10  2:11:26
+    Express requests         0        0
+    Express mean wait        -        -
+    Other mean wait    0:18:17  0:42:40
+
+                              Old      New  Old mean  New mean      Old      New
+    Researcher  Requests  cancels  cancels      wait      wait  longest  longest
+    ann                3        0        0   0:05:30   1:09:26  0:07:30  2:11:26
+    di                 2        0        0   0:37:29   0:02:30  1:04:10  0:02:50
+
+    """
+  expect_report("--express 1 --reserve 50G history.txt", history, report)
+}
+
+test "a reserve without an express lane is a bad option" with scenarios {
+  expect_bad_option("--reserve 20G history.txt", "--express")
+}
+
+test "a reserve that isn't a size is a bad option" with scenarios {
+  expect_bad_option("--express 1 --reserve lots history.txt", "--reserve")
+}
