@@ -137,7 +137,7 @@ fn express_mount(state: Library, policy: Policy, lane: ExpressLane) -> Decision?
   room = Room.new(state, policy, lane)
   oldest = try state.requests.queue.first_where(
     request => lane.has(request.ticket)
-      and request.file.size <= room.open_to(request.file)
+      and room.fits(request.file)
       and not state.drives.holds(request.file.tape)
   )
   mount_in(state, try drive_for_express(state, policy, lane), oldest.file.tape)
@@ -195,7 +195,5 @@ spec fn has_no_drive_for_express(state: Library, policy: Policy, lane: ExpressLa
 }
 
 fn can_read(drive: Drive, requests: [Request], room: Room) -> Bool {
-  requests.any(
-    request => drive.tape == request.file.tape and request.file.size <= room.open_to(request.file)
-  )
+  requests.any(request => drive.tape == request.file.tape and room.fits(request.file))
 }

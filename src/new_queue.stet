@@ -300,15 +300,15 @@ spec fn has_room(state: Library, policy: Policy, lane: ExpressLane, file: File, 
 }
 
 spec fn is_express_file(state: Library, lane: ExpressLane, file: File) -> Bool {
-  any request in state.requests.queue { request.file.id == file.id and lane.has(request.ticket) }
+  any request in state.requests.queue { request.file == file and lane.has(request.ticket) }
 }
 
 // The file could never leave the reserve free. It's the oldest request's, which is overdue, and the
 // disk is empty.
 spec fn is_last_resort(state: Library, policy: Policy, file: File, at: Int) -> Bool {
   oldest = state.requests.queue.first() else return false
-  oldest.file.id == file.id
-    and oldest.file.size + policy.reserve > state.disk.size
+  oldest.file == file
+    and file.size + policy.reserve > state.disk.size
     and is_overdue(policy, oldest, at)
     and state.disk.used == 0
 }
@@ -401,13 +401,13 @@ fn next_deadline(state: Library, policy: Policy) -> Seconds? {
   if deadline > state.now { deadline } else { none }
 }
 
-// The disk's free space, some of which is held for the oldest request once that's overdue. Only
-// the `exempt` files may use the reserve.
-type Room { free: ByteCount, held_for: File?, reserve: ByteCount, exempt: Set<FileId> }
+// The disk's free space, some of which is held for the oldest request once that's overdue. Of
+// the files that only fit by using the reserve, `exempt` has those that may.
+type Room { free: ByteCount, held_for: File?, reserve: ByteCount, exempt: Set<File> = Set() }
 
 fn Room.new(state: Library, policy: Policy, lane: ExpressLane) -> Room {
   claim every file: File {
-    (file.size <= result.open_to(file)) == has_room(state, policy, lane, file, state.now)
+    result.fits(file) == has_room(state, policy, lane, file, state.now)
   }
 
   held_for = match state.requests.queue.first() {
@@ -415,29 +415,33 @@ fn Room.new(state: Library, policy: Policy, lane: ExpressLane) -> Room {
     else => none
   }
 
-  // With no reserve, this saves scanning the backlog.
-  var exempt = if policy.reserve == 0 { Set<FileId>() } else { express_files(state, lane) }
+  var room = Room { free: state.disk.room(), held_for, reserve: policy.reserve }
+  if policy.reserve == 0 { return room }  // This saves scanning the backlog.
+  for request in state.requests.queue {
+    if room.needs_reserve(request.file) and lane.has(request.ticket) {
+      room.exempt.add(request.file)
+    }
+  }
 
   // An oversized file would otherwise wait forever. It takes as little of the reserve as it can.
   if held_for is some(file) and is_oversized(state, policy, file) and state.disk.used == 0 {
-    exempt.add(file.id)
+    room.exempt.add(file)
   }
 
-  Room { free: state.disk.room(), held_for, reserve: policy.reserve, exempt }
+  room
 }
 
-fn express_files(state: Library, lane: ExpressLane) -> Set<FileId> {
-  var files = Set<FileId>()
-  for request in state.requests.queue {
-    if lane.has(request.ticket) { files.add(request.file.id) }
-  }
-
-  files
+fn Room.fits(self, file: File) -> Bool {
+  file.size <= @outside_reserve(file) or (@needs_reserve(file) and @exempt.has(file))
 }
 
-fn Room.open_to(self, file: File) -> Int {
-  unheld = if @held_for is some(other) and other != file { @free - other.size } else { @free }
-  if @exempt.has(file.id) { unheld } else { unheld - @reserve }
+// The room that's neither reserved nor held for another file.
+fn Room.outside_reserve(self, file: File) -> Int {
+  @free - @reserve - if @held_for is some(other) and other != file { other.size } else { 0 }
+}
+
+fn Room.needs_reserve(self, file: File) -> Bool {
+  0 < file.size - @outside_reserve(file) <= @reserve
 }
 
 // During its turn, a tape is simply read in order. After that its overdue requests go first, and
@@ -478,20 +482,16 @@ fn choose_read(state: Library, policy: Policy, lane: ExpressLane, overdue: Size?
 // The head sweeps forward over the files that fit, and then goes back to the first one.
 fn next_on_tape(drive: Drive, requests: [Request], room: Room) -> File? {
   claim if result is some(file) {
-    drive.tape == file.tape
-      and file.size <= room.open_to(file)
-      and any request in requests { request.file == file }
+    drive.tape == file.tape and room.fits(file) and any request in requests { request.file == file }
   }
 
   claim if result is none {
     every request in requests {
-      drive.tape != request.file.tape or request.file.size > room.open_to(request.file)
+      drive.tape != request.file.tape or not room.fits(request.file)
     }
   }
 
-  readable = requests.filter(
-    request => drive.tape == request.file.tape and request.file.size <= room.open_to(request.file)
-  )
+  readable = requests.filter(request => drive.tape == request.file.tape and room.fits(request.file))
   readable.min_by(request => (request.file.offset < drive.head, request.file.offset))?.file
 }
 
@@ -578,7 +578,8 @@ fn is_needed(drive: Drive, requests: [Request]) -> Bool {
 // What one tape could deliver into the room that the disk has now.
 type Batch { bytes: Int = 0, request_count: Int = 0 }
 
-// Finds the shelved tape that would serve the most requests. A tie goes to the longest wait.
+// Finds the shelved tape that would serve the most requests. A tie goes to the longest wait. None
+// of their files may use the reserve, since an express or overdue mount would have come first.
 fn best_batch(state: Library, room: Room) -> TapeId? {
   claim if result is some(tape) {
     is_shelved(state, tape) and has_file_that_fits(state, room, tape)
@@ -586,7 +587,7 @@ fn best_batch(state: Library, room: Room) -> TapeId? {
 
   claim if result is none {
     every request in state.requests.queue {
-      not is_shelved(state, request.file.tape) or request.file.size > room.open_to(request.file)
+      not is_shelved(state, request.file.tape) or not room.fits(request.file)
     }
   }
 
@@ -597,14 +598,14 @@ fn best_batch(state: Library, room: Room) -> TapeId? {
     }
 
     invariant not batches.is_empty() or every earlier in state.requests.queue[..position] {
-      not is_shelved(state, earlier.file.tape) or earlier.file.size > room.open_to(earlier.file)
+      not is_shelved(state, earlier.file.tape) or not room.fits(earlier.file)
     }
 
     file = request.file
-    if file.size > room.open_to(file) or state.drives.holds(file.tape) { continue }
+    if not room.fits(file) or state.drives.holds(file.tape) { continue }
     edit batch = batches.get_or_insert(file.tape, Batch {})
     if not counted.has(file.id) {
-      if file.size > room.open_to(file) - batch.bytes { continue }
+      if file.size > room.outside_reserve(file) - batch.bytes { continue }
       counted.add(file.id)
       batch.bytes += file.size
     }
@@ -616,7 +617,5 @@ fn best_batch(state: Library, room: Room) -> TapeId? {
 }
 
 spec fn has_file_that_fits(state: Library, room: Room, tape: TapeId) -> Bool {
-  any request in state.requests.queue {
-    request.file.tape == tape and request.file.size <= room.open_to(request.file)
-  }
+  any request in state.requests.queue { request.file.tape == tape and room.fits(request.file) }
 }
