@@ -38,7 +38,17 @@ pub fn replay(history: History, policy: Policy, lane: ExpressLane) -> Run {
   // unless an express or overdue request needs them.
   claim before Library.start(state, decision) { yields_to_express(state, policy, lane, decision) }
 
-  // No read takes room that's in use, or that's held for the oldest request.
+  // **Only an express file's read leaves less than the reserve free,** apart from a file that
+  // couldn't be read otherwise, and then the disk has nothing else on it.
+  claim before Library.start(state, decision) {
+    if decision.action is :read(file)
+        and state.disk.size - state.disk.used - file.size < policy.reserve {
+      is_express_file(state, lane, file)
+        or (state.disk.size - file.size < policy.reserve and state.disk.used == 0)
+    }
+  }
+
+  // No read takes room that's in use, held for the oldest request or reserved for others.
   claim before Library.start(state, decision) {
     if decision.action is :read(file) { has_room(state, policy, lane, file, state.now) }
   }
@@ -78,10 +88,9 @@ fn decide(state: Library, policy: Policy, lane: ExpressLane) -> Decision? {
   claim if result is some(decision) { unloads_fairly(state, policy, lane, decision) }
   claim if result is some(decision) { yields_to_express(state, policy, lane, decision) }
 
-  // Smaller files can't keep taking the room that the oldest overdue request needs.
-  claim if result?.action is some(:read(file)) {
-    leaves_room_for_oldest(state, policy, file, state.now)
-  }
+  // A read leaves the room that's held for the oldest overdue request, and the reserve if it has
+  // to.
+  claim if result?.action is some(:read(file)) { has_room(state, policy, lane, file, state.now) }
 
   // **A drive is only left idle if there's no work that it may do.**
   claim if result is none { has_no_work(state, policy, lane, state.now) }
@@ -348,8 +357,12 @@ proof fn stall_leaves_work(state: Library, policy: Policy, lane: ExpressLane) {
     // Nobody is ahead of it, so it may take any drive.
     prove may_mount(state, policy, lane, first, 0, state.now)
   } else if is_shelved(state, queue[0].file.tape) {
-    // Nothing is overdue, so no room is held. A drive may read for whoever needs it, or is spare.
-    match queue.find_where(request => first.tape == request.file.tape) {
+    // Nothing is overdue. A drive may read any of its files that has room, or else give up its
+    // tape.
+    match queue.find_where(
+      request => first.tape == request.file.tape
+        and has_room(state, policy, lane, request.file, state.now)
+    ) {
       some(position) => prove may_read(state, policy, lane, first, position, state.now)
       none => prove may_mount(state, policy, lane, first, 0, state.now)
     }
@@ -417,11 +430,10 @@ fn Room.new(state: Library, policy: Policy, lane: ExpressLane) -> Room {
 
   var room = Room { free: state.disk.room(), held_for, reserve: policy.reserve }
   if policy.reserve == 0 { return room }  // This saves scanning the backlog.
-  for request in state.requests.queue {
-    if room.needs_reserve(request.file) and lane.has(request.ticket) {
-      room.exempt.add(request.file)
-    }
-  }
+  express = state.requests.queue.filter(
+    request => room.needs_reserve(request.file) and lane.has(request.ticket)
+  )
+  room.exempt = Set.of(express.map(request => request.file))
 
   // An oversized file would otherwise wait forever. It takes as little of the reserve as it can.
   if held_for is some(file) and is_oversized(state, policy, file) and state.disk.used == 0 {
