@@ -68,6 +68,8 @@ fn mark_express(events: [Event], limit: ExpressLimit) -> List<Bool> {
 
     while events[start].at <= event.at - hour {
       invariant 0 <= start <= ticket and are_counted(counts, events[start..end])
+
+      // All that has been dropped from the counts is at least an hour old.
       invariant every i in 0..start { events[i].at <= event.at - hour }
 
       if events[start].verb is :request { counts.get_or_insert(events[start].researcher, 0) -= 1 }
