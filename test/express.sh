@@ -1,15 +1,17 @@
 #!/bin/sh
-# Runs the built program with --express on long histories.
+# Runs the built program with --express and --reserve on long histories.
 set -e
 
-# compare PULLS LIMIT. Each pull is 400 files from four tapes, and 100 single requests follow it.
+# compare PULLS LIMIT [DISK RESERVE]
+# Each pull is 400 files from four tapes, and 100 single requests follow it.
 compare() {
-  awk -v pulls="$1" 'function draw(n) { seed = seed * 16807 % 2147483647; return seed % n }
+  awk -v pulls="$1" -v disk="${3:-5T}" '
+  function draw(n) { seed = seed * 16807 % 2147483647; return seed % n }
   function ask(at, who, file) {
     printf "%d:%02d:%02d request %s f%d\n", at / 3600, at / 60 % 60, at % 60, who, file
   }
   BEGIN {
-    print "drives 4\ndisk 5T\nkeep 1h"
+    print "drives 4\ndisk " disk "\nkeep 1h"
     for (f = 0; f < 50000; f++) printf "file f%d T%d %dG %dG\n", f, f % 500, f / 500 * 90, 1 + f % 37
     seed = 1
     for (p = 0; p < pulls; p++) {
@@ -18,7 +20,7 @@ compare() {
       for (i = 0; i < 100; i++) ask(p * 28000 + i * 280, "r" i % 40, draw(50000))
     }
   }' > history
-  "$PROGRAM" --express "$2" history > report
+  "$PROGRAM" --express "$2" --reserve "${4:-0}" history > report
   head -n 13 report
 
   # Nobody cancels, so both queues serve every request.
@@ -34,3 +36,9 @@ awk 'function seconds(time) { split(time, t, ":"); return t[1] * 3600 + t[2] * 6
 # With the largest limit, every request is express.
 compare 200 1000000
 grep -Eq '^Express requests +100000 +100000$' report
+
+# A million requests, with a disk that the pulls would fill.
+compare 2000 10 3T 300G
+
+# The largest reserve is too much for any ordinary file, and still everyone is served.
+compare 10 10 5T 1000P
