@@ -8,7 +8,7 @@ the first decision on which they differ, their tape changes and each researcher'
   batch of requests that fit on the disk, taken in the order they were asked for, and reads it in one
   sweep. Overdue requests get the next available mount, and disk space is held for the oldest. A drive
   that's waiting for room gives up its tape for a batch that fits, unless an overdue request needs it.
-  With `--express`, it favors people who only want a few files.
+  With `--express`, it favors people who only want a few files, and `--reserve` keeps room for them.
 
 The drives are all alike, so it's no difference which of them does a job. Two mounts do differ if they
 unload different tapes, and the report shows that, as in `0:10:00 drive 1 mounts T3 in place of T1`.
@@ -61,6 +61,26 @@ Three more rows in the report show what that gains, and what it costs the others
 
 Overdue requests still come first, so the express lane helps less once a pull is overdue.
 
+## Keeping room for express files
+The express lane is no help once a pull has filled the disk. With `--reserve SIZE`, the new queue only
+starts to read an ordinary file if at least SIZE of the disk would still be free. A file that an express
+request is waiting for may use that room. SIZE is written as in a history, such as `500G`. It's 0 by
+default, and anything more needs `--express`. The old queue ignores it.
+
+    $ tmp/main --express 1 --reserve 20G examples/full_disk.txt
+    ...
+    Express requests         1        1
+    Express mean wait  0:47:27  0:03:17
+    Other mean wait    0:06:23  0:26:24
+
+**A reserve slows pulls down,** since they have less of the disk. **It may not help anyone once they're
+overdue,** because they then get the mounts and keep their drives while they wait for room. So try it with
+a longer `--overdue`.
+
+A file that's larger than the disk less the reserve could never leave SIZE free. Unless it's express, it
+waits until it's the oldest request, it's overdue and the disk is empty, and is read then. Pulls stop while
+the disk empties, so keep the reserve small enough for the largest file to fit beside it.
+
 ## A history
 
     drives 2
@@ -75,11 +95,14 @@ before any request, and a file before its own. Names are compared byte for byte,
 two researchers, and a cancel by one does nothing for the other. NOTES.md has the finer rules.
 
 ## What's proved
-These hold all through the new queue's run, for any history that the parser accepts, with any `--express`,
-and whatever times the C code returns:
+These hold all through the new queue's run, for any history that the parser accepts, with any `--express`
+and `--reserve`, and whatever times the C code returns:
 - A tape is never in two drives, even while it's being loaded or unloaded.
 - A read starts only in an idle drive that has its tape, and when its file has room on disk. The file
   holds that room until `keep` after the end of its read, and no longer.
+- No read of a file that isn't an express file leaves less than the reserve free, unless the file is too
+  big for that even on an empty disk. Such a read is for the oldest request, once that's overdue and the
+  disk is empty. Below, a file that the reserve keeps out has no room.
 - While an overdue request needs a mount, any mount is for a request at least as old. So is any read
   that starts after its tape's turn. A turn begins when the tape's mount ends, and nothing else renews it.
 - A tape that an overdue request needs is only unloaded for an overdue request that's ahead of it.
@@ -93,7 +116,8 @@ and whatever times the C code returns:
 - A drive is never left idle when the rules in NOTES.md give it work, even in the second that a request
   becomes overdue. So unless an overdue request needs a mount, no drive sits idle while a file on a shelved
   tape is wanted and has room, except a drive whose own tape an overdue request needs.
-- Once the oldest queued request is overdue, no other read takes the room that it needs.
+- Once the oldest queued request is overdue, any other read leaves enough free for its file. One that isn't
+  an express file's leaves the reserve on top of that.
 - The run never ends with someone still waiting. Each request ends just once: it's served, no sooner
   than its file has been read, or it's canceled by its own researcher's cancel of that file.
 - A cancel leaves everyone else's requests in the same order, and leaves reads under way and files on
@@ -116,6 +140,8 @@ are in order of time, and that each time from the C code is at least a second.
   and giving an express mount to the oldest express request.
 - All of the C code, so every rule for the old queue, and that both queues face the same library. The C
   code also checks on every run that no request is left over.
+- That a batch is sized to the room outside the reserve, and that the old queue's figures are the same
+  whatever the reserve is.
 - That runs with the same decisions have the same waits and the same count of tape changes.
 - That a history's text and the options are read as they were meant, and the report's figures.
 
@@ -128,3 +154,5 @@ On random histories:
 A million requests take 4 to 30 seconds and 250 to 350 MB, as long as the backlog stays small. Each
 decision scans the backlog, so time grows with its square: 30,000 requests that arrive at once take
 1 to 3 seconds, and 100,000 take nearly a minute. With `--express`, the times are about the same.
+A reserve can double them, and more if the backlog is mostly express and the disk is full: 30,000 express
+requests at once took 17 seconds.
