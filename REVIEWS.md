@@ -1,0 +1,72 @@
+# Reviews
+
+## 2027-01-08, at 15ffb3d (after `--reserve`)
+**I found no bug.** There are four things below for the owner to decide.
+
+### What I tried
+- A separate model of both queues and the report, following NOTES.md, on 20,000 random histories of up to 50
+  requests and cancels. Every report matched. They had 1 to 8 drives, tight disks, ties, shared and repeated
+  requests, `keep`, `--turn` and `--overdue` down to 0, and reserves from 1 byte to twice the disk.
+- Odd sizes and times in the options, names that look like keywords or times, Unicode names, and mixed line
+  endings. A history that's empty, doubled or cut short, a folder, the report piped back in, and a full output disk.
+- The largest sizes and times all at once, 3 million requests (35 seconds), and large backlogs with 4 to 64 drives.
+
+### For the owner to decide
+**1. Should a trickle of express requests keep an overdue file waiting without limit?** This is question 2 in
+NOTES.md, and it takes very little: here, one 1G request every half hour.
+
+    awk -v n=96 'BEGIN {
+      print "drives 2\ndisk 100G\nkeep 1h\nfile big T1 0 80G\nfile s T1 80G 1G"
+      for (i = 0; i < n; i++) print "file x" i " T2 " i "G 1G"
+      for (i = 0; i < n; i++) {
+        printf "%d:%02d request r%d x%d\n", i / 2, i % 2 * 30, i % 4, i
+        if (i == 0) print "0:10 request ann big\n0:10 request ann s"
+      }
+    }' | tmp/main --express 1 --reserve 20G -
+
+Ann waits 48:25:31, until the trickle ends, though at least 97G is free all that time. With `n=960` she waits
+480:25:31. With no reserve, or in the old queue, it's 0:06:54. Her file does fit beside the reserve, as README.md
+advises.
+
+**2. May a file that's too big for the reserve use it?** This is question 1 in NOTES.md. It breaks the ticket's
+first "must hold", and the report doesn't say that it happened. With `--express 1 --reserve 20G`:
+
+    drives 1
+    disk 100G
+    keep 1h
+    file big T1 0 95G
+    file s T1 95G 1G
+    file b T2 0 10G
+    0:00 request ann big
+    0:00 request ann s
+    4:10 request bo b
+
+Ann waits 4:06:27 (old: 0:07:50), mostly beside an empty disk. Her read then leaves 5G free, so Bo's express
+request waits 0:59:44 (old: 0:03:17).
+
+**3. Should the room that's held for an overdue file shut express files out of the reserve?** It does, as
+NOTES.md says, though the overdue file can't use the reserve itself. With `--express 1 --reserve 20G --overdue 10m`:
+
+    drives 1
+    disk 100G
+    keep 1h
+    file a T1 0 40G
+    file b T1 40G 40G
+    file c T1 80G 40G
+    file x T1 120G 1G
+    0:00 request ann a
+    0:00 request ann b
+    0:00 request ann c
+    0:20 request bo x
+
+Bo's 1G express file waits 0:46:54, with its tape in an idle drive and the whole reserve free. Letting it in
+could make the waits in 1 longer, so decide the two together.
+
+**4. Are the times acceptable with many drives?** The owner accepted 1 to 3 seconds for 30,000 requests at once,
+and nearly a minute for 100,000. This takes 28 seconds, or 4 with `drives 4`. With `n=100000` it takes 170, or 56.
+
+    awk -v n=30000 'BEGIN {
+      print "drives 64\ndisk 6T\nkeep 1h"
+      for (i = 0; i < n; i++) printf "file f%d T%d %dG %dG\n", i, i / 100, i % 100 * 40, 1 + i % 37
+      for (i = 0; i < n; i++) print "0:00 request r0 f" i
+    }' | tmp/main -
