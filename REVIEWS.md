@@ -24,7 +24,7 @@ NOTES.md, and it takes very little: here, one 1G request every half hour.
       }
     }' | tmp/main --express 1 --reserve 20G -
 
-Ann waits 48:25:31, until the trickle ends, though at least 97G is free all that time. With `n=960` she waits
+Ann waits 48:25:31, until the trickle ends, though at least 96G is free all that time. With `n=960` she waits
 480:25:31. With no reserve, or in the old queue, it's 0:06:54. Her file does fit beside the reserve, as README.md
 advises.
 
@@ -41,7 +41,7 @@ first "must hold", and the report doesn't say that it happened. With `--express 
     0:00 request ann s
     4:10 request bo b
 
-Ann waits 4:06:27 (old: 0:07:50), mostly beside an empty disk. Her read then leaves 5G free, so Bo's express
+Ann waits 4:06:27 (old: 0:07:54), mostly beside an empty disk. Her read then leaves 5G free, so Bo's express
 request waits 0:59:44 (old: 0:03:17).
 
 **3. Should the room that's held for an overdue file shut express files out of the reserve?** It does, as
