@@ -80,6 +80,7 @@ a longer `--overdue`.
 A file that's larger than the disk less the reserve could never leave SIZE free. Unless it's express, it
 waits until it's the oldest request, it's overdue and the disk is empty, and is read then. Pulls stop while
 the disk empties, so keep the reserve small enough for the largest file to fit beside it.
+A file that's too big, or that only just fits, can wait for as long as express requests keep coming.
 
 ## A history
 
@@ -95,43 +96,48 @@ before any request, and a file before its own. Names are compared byte for byte,
 two researchers, and a cancel by one does nothing for the other. NOTES.md has the finer rules.
 
 ## What's proved
-These hold all through the new queue's run, for any history that the parser accepts, with any `--express`
-and `--reserve`, and whatever times the C code returns:
-- A tape is never in two drives, even while it's being loaded or unloaded.
-- A read starts only in an idle drive that has its tape, and when its file has room on disk. The file
-  holds that room until `keep` after the end of its read, and no longer.
-- No read of a file that isn't an express file leaves less than the reserve free, unless the file is too
-  big for that even on an empty disk. Such a read is for the oldest request, once that's overdue and the
-  disk is empty. Below, a file that the reserve keeps out has no room.
-- While an overdue request needs a mount, any mount is for a request at least as old. So is any read
-  that starts after its tape's turn. A turn begins when the tape's mount ends, and nothing else renews it.
-- A tape that an overdue request needs is only unloaded for an overdue request that's ahead of it.
-- A tape that anyone else needs is only unloaded in that way too, or in two others, when no idle drive is
-  empty or has a tape that nobody needs:
-  - For a tape with a wanted file that has room, if none of its own wanted files has room.
-  - For a tape with an express file that has room, if its own turn is over, it has no express file with
-    room, and no idle drive could give up its tape for lack of room.
-- While an express file has room and its tape is shelved, no drive starts a mount, or a read after its
-  tape's turn, unless an express or overdue request needs the tape that it mounts or reads.
-- A drive is never left idle when the rules in NOTES.md give it work, even in the second that a request
-  becomes overdue. So unless an overdue request needs a mount, no drive sits idle while a file on a shelved
-  tape is wanted and has room, except a drive whose own tape an overdue request needs.
-- Once the oldest queued request is overdue, any other read leaves enough free for its file. One that isn't
-  an express file's leaves the reserve on top of that.
+These rules hold all through the new queue's run, for any history and options that the program accepts,
+and whatever times the C code returns.
+
+**The proofs put no limit on a wait, and don't show that a run finishes.** They allow a run that goes on
+forever, or that stops at a check made at run time, such as that a sum doesn't overflow.
+
+Requests:
 - The run never ends with someone still waiting. Each request ends just once: it's served, no sooner
   than its file has been read, or it's canceled by its own researcher's cancel of that file.
 - A cancel leaves everyone else's requests in the same order, and leaves reads under way and files on
   disk alone.
+- A request is express just when its researcher made at most N requests in its hour. That's those less
+  than 3600 seconds earlier, and all in its own second.
 
-It's proved that a request is express just when its researcher made at most N requests in its hour. That's
-those less than 3600 seconds earlier, and all in its own second.
+The disk:
+- A read starts only when its file has room on disk. The file holds that room until `keep` after the end
+  of its read, and no longer.
+- Reading an ordinary file, which is one that no express request is waiting for, leaves the reserve free.
+  The exception is a file that's too big for that even on an empty disk. It's only read for the oldest
+  request, once that's overdue and the disk is empty.
+- Once the oldest queued request is overdue, any other read leaves its file's size free, and an ordinary
+  read leaves the reserve on top of that. An express read needn't, so express reads can still keep it waiting.
+
+Drives and tapes, where a file only "has room" if the disk's rules would let its read start:
+- A tape is never in two drives, even while it's being loaded or unloaded. A read starts only in an idle
+  drive that has its tape.
+- While an overdue request needs a mount, any mount is for a request at least as old. So is any read
+  that starts after its tape's turn. A turn begins when the tape's mount ends, and nothing else renews it.
+- While an express file has room and its tape is shelved, no drive starts a mount, or a read after its
+  tape's turn, unless an express or overdue request needs the tape that it mounts or reads.
+- A tape that an overdue request needs is only unloaded for an overdue request that's ahead of it.
+- Any other needed tape may be unloaded for an overdue request too. Apart from that, it stays in while an
+  idle drive is empty or has a tape that nobody needs. If there's no such drive, it only gives way:
+  - To a tape with a wanted file that has room, if none of its own wanted files has room.
+  - To a tape with an express file that has room, if its own turn is over, it has no express file with
+    room, and no idle drive could give up its tape for lack of room.
+- A drive is never left idle when the rules in NOTES.md give it work, even in the second that a request
+  becomes overdue. So unless an overdue request needs a mount, no drive sits idle while a file on a shelved
+  tape is wanted and has room, except a drive whose own tape an overdue request needs.
 
 The comparison is proved too: it finds a difference just when one queue made a decision that the other
 didn't make in any drive, and it's the earliest of those. The decision's number in the report is only tested.
-
-**The proofs don't show that a run finishes.** They allow one that goes on forever, or that stops at one
-of the checks made at run time: that sums don't overflow, that the clock moves forward, that decisions
-are in order of time, and that each time from the C code is at least a second.
 
 ## What's only tested
 - That runs finish, and that a request is served in the very second that its file is ready.
@@ -155,4 +161,5 @@ A million requests take 4 to 30 seconds and 250 to 350 MB, as long as the backlo
 decision scans the backlog, so time grows with its square: 30,000 requests that arrive at once take
 1 to 3 seconds, and 100,000 take nearly a minute. With `--express`, the times are about the same.
 A reserve can double them, and more if the backlog is mostly express and the disk is full: 30,000 express
-requests at once took 17 seconds.
+requests at once took 17 seconds. Many drives are slower too: with 64 and a full disk, 30,000 ordinary
+requests at once took 28 seconds, and 100,000 took nearly three minutes.
