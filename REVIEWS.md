@@ -1,5 +1,51 @@
 # Reviews
 
+## 2027-01-09, at 1419f45 (a second look at the same code)
+**I found no bug.** The four questions of 2027-01-08 are still open. I add a fifth, and more on the fourth.
+
+### What I tried
+- Changes that shouldn't alter any wait, on 4,000 random histories of up to 600 requests and cancels, with 1 to 30
+  drives: a shuffled list of files, unused tapes, a later start, a stranger's cancels, doubled cancels, and requests
+  canceled in their own second. None did. Nor did `--express` or `--reserve` change anyone's old figures.
+- The C library alone, under the address and undefined-behavior sanitizers, on 50,000 random histories with sizes
+  up to 1000P. Every request ended just once, and only its own researcher's cancel canceled it.
+- A history reached through links, a named pipe or a slow pipe, with an odd file name, or overwritten during the
+  run. UTF-16, gzip and trailing zeros, other spellings of units, and closed standard streams.
+- The program moved, linked to, paused for 35 seconds, held to one core, and run 12 times at once. With its C
+  processes killed, or main.foreign missing, it fails with a message and prints no report.
+- Made-up months of pulls with 2 to 32 drives, 100,000 cancels at once (16 seconds), 100,000 requests for one
+  file, a million researchers, 5 million files, and 12 million requests (38 seconds).
+
+### For the owner to decide
+**5. Should later express requests keep an earlier one from its mount, after their tape's turn?** They do, as the
+express lane's ticket and NOTES.md say, since an express read comes before an express mount. Here 60 people each
+ask for one file an hour, all from T1:
+
+    awk 'BEGIN {
+      print "drives 1\ndisk 6T\nkeep 1h\nfile b T2 0 1G"
+      for (i = 0; i < 600; i++) print "file x" i " T1 " i * 16 "G 16G"
+      for (i = 0; i < 600; i++) {
+        printf "%d:%02d request r%d x%d\n", i / 60, i % 60, i % 60, i
+        if (i == 0) print "0:01 request bo b"
+      }
+    }' | tmp/main --express 1 -
+
+Bo's 1G express request is the second of 601, and waits 4:04:21, until it's overdue (old: 0:04:14). That's the same
+with `--turn 0s`, or with no express lane. With `--overdue 48h`, it waits 10:46:21 and is served last.
+If that's wanted, two sentences about `--turn` promise too much. `--help` calls it "how long a newly loaded tape
+may keep overdue or express requests waiting", and README.md says the like under "Running it".
+
+**More on 4. With a drive for every tape, time grows faster than the square of the backlog.** This takes 0.7 seconds
+with `n=2500`, 9 with `n=5000` and 102 as shown. The C library alone takes 0.3. With 4, 64, 144 and 256 drives,
+it's 0.3, 1, 4 and 10 seconds. I don't count it as a bug, since it takes hundreds of drives to reach minutes, and
+with a drive for every tape there's no choice of tape to compare.
+
+    awk -v n=10000 'BEGIN {
+      print "drives 1000\ndisk 6T\nkeep 1h"
+      for (i = 0; i < n; i++) printf "file f%d T%d %dG %dG\n", i, i / 10, i % 10 * 40, 1 + i % 37
+      for (i = 0; i < n; i++) print "0:00 request r0 f" i
+    }' | tmp/main -
+
 ## 2027-01-08, at 15ffb3d (after `--reserve`)
 **I found no bug.** There are four things below for the owner to decide.
 
