@@ -222,3 +222,132 @@ test "a reserve without an express lane is a bad option" with scenarios {
 test "a reserve that isn't a size is a bad option" with scenarios {
   expect_bad_option("--express 1 --reserve lots history.txt", "--reserve")
 }
+
+test "a trickle of express requests doesn't keep an overdue file out" with scenarios {
+  history = """
+    drives 2
+    disk 100G
+    keep 1h
+    file big.nc T1 0 80G
+    file s.nc T1 80G 1G
+    file x0.nc T2 0G 1G
+    file x1.nc T2 1G 1G
+    file x2.nc T2 2G 1G
+    file x3.nc T2 3G 1G
+    file x4.nc T2 4G 1G
+    file x5.nc T2 5G 1G
+    file x6.nc T2 6G 1G
+    file x7.nc T2 7G 1G
+    file x8.nc T2 8G 1G
+    file x9.nc T2 9G 1G
+    0:00 request bo x0.nc
+    0:10 request ann big.nc
+    0:10 request ann s.nc
+    0:30 request cy x1.nc
+    1:00 request bo x2.nc
+    1:30 request cy x3.nc
+    2:00 request bo x4.nc
+    2:30 request cy x5.nc
+    3:00 request bo x6.nc
+    3:30 request cy x7.nc
+    4:00 request bo x8.nc
+    4:30 request cy x9.nc
+    """
+  report = """
+    The queues first differ at decision 4:
+      old  0:11:30 drive 2 reads big.nc
+      new  0:11:30 drive 2 reads s.nc
+
+                           Old      New
+    Tape changes             2        2
+    Requests served         12       12
+    Requests canceled        0        0
+    Mean wait          0:01:20  0:12:28
+    Longest wait       0:06:54  1:55:31
+    Express requests        10       10
+    Express mean wait  0:00:13  0:03:14
+    Other mean wait    0:06:52  0:58:36
+
+                              Old      New  Old mean  New mean      Old      New
+    Researcher  Requests  cancels  cancels      wait      wait  longest  longest
+    ann                2        0        0   0:06:52   0:58:36  0:06:54  1:55:31
+    bo                 5        0        0   0:00:22   0:00:24  0:01:34  0:01:34
+    cy                 5        0        0   0:00:04   0:06:05  0:00:04  0:30:08
+
+    """
+  expect_report("--express 1 --reserve 20G --overdue 1h history.txt", history, report)
+}
+
+test "room that's held for an ordinary file shuts an express one out of the reserve"
+    with scenarios {
+  history = """
+    drives 1
+    disk 100G
+    keep 1h
+    file a.nc T1 0 40G
+    file b.nc T1 40G 40G
+    file c.nc T1 80G 40G
+    file x.nc T1 120G 1G
+    0:00 request ann a.nc
+    0:00 request ann b.nc
+    0:00 request ann c.nc
+    0:20 request bo x.nc
+    """
+  report = """
+    The two queues made the same decisions.
+
+                           Old      New
+    Tape changes             1        1
+    Requests served          4        4
+    Requests canceled        0        0
+    Mean wait          0:31:11  0:31:11
+    Longest wait       1:06:50  1:06:50
+    Express requests         1        1
+    Express mean wait  0:46:54  0:46:54
+    Other mean wait    0:25:57  0:25:57
+
+                              Old      New  Old mean  New mean      Old      New
+    Researcher  Requests  cancels  cancels      wait      wait  longest  longest
+    ann                3        0        0   0:25:57   0:25:57  1:06:50  1:06:50
+    bo                 1        0        0   0:46:54   0:46:54  0:46:54  0:46:54
+
+    """
+  expect_report("--express 1 --reserve 20G --overdue 10m history.txt", history, report)
+}
+
+test "room that's held for an express file leaves the reserve open to another" with scenarios {
+  history = """
+    drives 2
+    disk 100G
+    keep 1h
+    file a.nc T1 0 10G
+    file b.nc T1 10G 10G
+    file big.nc T2 0 60G
+    file x.nc T1 20G 20G
+    0:00 request ann a.nc
+    0:00 request ann b.nc
+    0:10 request bo big.nc
+    0:11 request cy x.nc
+    """
+  report = """
+    The two queues made the same decisions.
+
+                           Old      New
+    Tape changes             2        2
+    Requests served          4        4
+    Requests canceled        0        0
+    Mean wait          0:02:58  0:02:58
+    Longest wait       0:05:30  0:05:30
+    Express requests         2        2
+    Express mean wait  0:03:25  0:03:25
+    Other mean wait    0:02:30  0:02:30
+
+                              Old      New  Old mean  New mean      Old      New
+    Researcher  Requests  cancels  cancels      wait      wait  longest  longest
+    ann                2        0        0   0:02:30   0:02:30  0:02:50  0:02:50
+    bo                 1        0        0   0:05:30   0:05:30  0:05:30  0:05:30
+    cy                 1        0        0   0:01:20   0:01:20  0:01:20  0:01:20
+
+    """
+  expect_report("--express 1 --reserve 30G --overdue 1m history.txt", history, report)
+}
