@@ -48,6 +48,17 @@ pub fn replay(history: History, policy: Policy, lane: ExpressLane) -> Run {
     }
   }
 
+  // **Once the oldest request is overdue, no other read leaves less free than it needs to start.**
+  claim before Library.start(state, decision) {
+    if decision.action is :read(file)
+        and state.requests.queue.first() is some(oldest)
+        and is_overdue(policy, oldest, state.now)
+        and file != oldest.file {
+      state.disk.size - state.disk.used - file.size
+        >= room_to_start(state, policy, lane, oldest.file)
+    }
+  }
+
   // No read takes room that's in use, held for the oldest request or reserved for others.
   claim before Library.start(state, decision) {
     if decision.action is :read(file) { has_room(state, policy, lane, file, state.now) }
@@ -306,6 +317,11 @@ spec fn has_room(state: Library, policy: Policy, lane: ExpressLane, file: File, 
     and (leaves_reserve(state, policy, file, at)
       or is_express_file(state, lane, file)
       or is_last_resort(state, policy, file, at))
+}
+
+// The least free room with which a read of the file could start.
+spec fn room_to_start(state: Library, policy: Policy, lane: ExpressLane, file: File) -> Int {
+  file.size + if is_express_file(state, lane, file) { 0 } else { policy.reserve }
 }
 
 spec fn is_express_file(state: Library, lane: ExpressLane, file: File) -> Bool {
