@@ -5,10 +5,6 @@
    `--reserve`, and isn't an express file, no read of it can leave the reserve free. The reserve's ticket
    would have it wait forever, against rule 5. Rule 5 wins, as a last resort: the file is read once it's
    the oldest request, it's overdue and the disk is empty. The other way is to refuse such a history.
-2. **Should express files stay out of the reserve while the oldest overdue request is waiting for room?**
-   They don't, since the ticket says that they may use it. They leave that request's own size free, but it
-   needs the reserve free too. So a steady stream of them can keep a large file waiting, and the pulls
-   behind it.
 
 ## Rules that must always hold
 1. A tape is never in two drives.
@@ -29,6 +25,8 @@
 11. In the new queue, no read of a file that isn't an express file leaves less than the reserve free. The one
     exception is a file that's too big for that even on an empty disk (question 1).
 12. The old queue's figures are the same whatever the reserve is.
+13. In the new queue, once the oldest request is overdue, no read of another file leaves less free than that
+    request needs to start, reserve included.
 
 ## Other rules
 - A request is overdue once it has waited `--overdue`, which is 4h by default.
@@ -105,5 +103,6 @@
   ordinary file again if its last express request is canceled before the read starts.
 - That's what having room means in all of the new queue's rules. So a batch is sized to the room outside the
   reserve, and a drive whose files are kept out by the reserve is waiting for room.
-- Room that's held for the oldest overdue request counts as taken. So any other file has to leave that
-  request's size free, and the reserve as well unless it's an express file.
+- Once the oldest request is overdue, all the room that it needs is held. If its file isn't an express file,
+  every other file, express or not, has to leave that file's size and the reserve free. If it is one, they have
+  to leave its size free, and the reserve as well unless they're express files too.

@@ -77,10 +77,13 @@ default, and anything more needs `--express`. The old queue ignores it.
 overdue,** because they then get the mounts and keep their drives while they wait for room. So try it with
 a longer `--overdue`.
 
+**Held room can shut express files out of the reserve.** Once the oldest request is overdue, all the room that
+it needs is held for it. For an ordinary file that's its size and the reserve, so an express file may wait
+even though the whole reserve is free. Otherwise a trickle of them could keep a large file out for ever.
+
 A file that's larger than the disk less the reserve could never leave SIZE free. Unless it's express, it
 waits until it's the oldest request, it's overdue and the disk is empty, and is read then. Pulls stop while
 the disk empties, so keep the reserve small enough for the largest file to fit beside it.
-A file that's too big, or that only just fits, can wait for as long as express requests keep coming.
 
 ## A history
 
@@ -116,8 +119,8 @@ The disk:
 - Reading an ordinary file, which is one that no express request is waiting for, leaves the reserve free.
   The exception is a file that's too big for that even on an empty disk. It's only read for the oldest
   request, once that's overdue and the disk is empty.
-- Once the oldest queued request is overdue, any other read leaves its file's size free, and an ordinary
-  read leaves the reserve on top of that. An express read needn't, so express reads can still keep it waiting.
+- Once the oldest queued request is overdue, no read of another file leaves less free than that request needs
+  to start. That's its file's size, and the reserve too if it's an ordinary file.
 
 Drives and tapes, where a file only "has room" if the disk's rules would let its read start:
 - A tape is never in two drives, even while it's being loaded or unloaded. A read starts only in an idle

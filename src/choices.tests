@@ -161,17 +161,25 @@ fn Backlog.ahead(self) -> [Event] { @queue[..@owed_mount() else @queue.size] }
 
 fn Backlog.fits(self, file: File) -> Bool { file.size <= @room_for(file) }
 
-// Room is held for the oldest request once it's overdue. Only an express file may use the reserve,
-// or that request's file on an empty disk, if it could never be read otherwise.
+// Only an express file may use the reserve, or the oldest overdue request's file on an empty disk,
+// if it could never be read otherwise. Any other file leaves all the room that this request needs.
 fn Backlog.room_for(self, file: File) -> Int {
   oldest = @queue[0]
-  held = if @is_overdue(oldest) and oldest.file != file { oldest.file.size } else { 0 }
+  is_held = @is_overdue(oldest) and oldest.file != file
+  if is_held and not @is_express_file(oldest.file) {
+    return @free_room - oldest.file.size - @policy.reserve
+  }
+
   is_last_resort = @is_overdue(oldest)
     and oldest.file == file
     and @free_room == @scene.site.disk_size
     and @free_room - file.size < @policy.reserve
-  is_express_file = @favored.any(request => request.file == file)
-  @free_room - held - if is_express_file or is_last_resort { 0 } else { @policy.reserve }
+  held = if is_held { oldest.file.size } else { 0 }
+  @free_room - held - if @is_express_file(file) or is_last_resort { 0 } else { @policy.reserve }
+}
+
+fn Backlog.is_express_file(self, file: File) -> Bool {
+  @favored.any(request => request.file == file)
 }
 
 // The requests that an idle drive may serve now.

@@ -233,11 +233,18 @@ spec fn blocks_no_drive(state: Library, policy: Policy, lane: ExpressLane, at: I
   }
 }
 
-spec fn leaves_room_for_oldest(state: Library, policy: Policy, file: File, at: Int) -> Bool {
+spec fn leaves_room_for_oldest(
+  state: Library,
+  policy: Policy,
+  lane: ExpressLane,
+  file: File,
+  at: Int,
+) -> Bool {
   oldest = state.requests.queue.first() else return true
   at - oldest.asked_at < policy.overdue_after
     or file == oldest.file
-    or state.disk.used + file.size + oldest.file.size <= state.disk.size
+    or state.disk.used + file.size + room_to_start(state, policy, lane, oldest.file)
+      <= state.disk.size
 }
 
 // This takes a time of its own, so that it can be asked of the seconds that a replay skips.
@@ -313,7 +320,7 @@ spec fn may_mount(
 
 spec fn has_room(state: Library, policy: Policy, lane: ExpressLane, file: File, at: Int) -> Bool {
   state.disk.used + file.size <= state.disk.size
-    and leaves_room_for_oldest(state, policy, file, at)
+    and leaves_room_for_oldest(state, policy, lane, file, at)
     and (leaves_reserve(state, policy, file, at)
       or is_express_file(state, lane, file)
       or is_last_resort(state, policy, file, at))
@@ -446,10 +453,14 @@ fn Room.new(state: Library, policy: Policy, lane: ExpressLane) -> Room {
 
   var room = Room { free: state.disk.room(), held_for, reserve: policy.reserve }
   if policy.reserve == 0 { return room }  // This saves scanning the backlog.
-  express = state.requests.queue.filter(
-    request => room.needs_reserve(request.file) and lane.has(request.ticket)
-  )
-  room.exempt = Set.of(express.map(request => request.file))
+
+  // An ordinary file needs the reserve free as well, so that's held for it too.
+  queue = state.requests.queue
+  if held_for is none
+      or queue.any(request => held_for == request.file and lane.has(request.ticket)) {
+    express = queue.filter(request => room.needs_reserve(request.file) and lane.has(request.ticket))
+    room.exempt = Set.of(express.map(request => request.file))
+  }
 
   // An oversized file would otherwise wait forever. It takes as little of the reserve as it can.
   if held_for is some(file) and is_oversized(state, policy, file) and state.disk.used == 0 {

@@ -381,14 +381,22 @@ test "a drive whose files are kept out by the reserve gives up its tape" {
   expect order(play(sample, limit: 1, reserve: "10G")) == "A a1 B b1 b2 A a_big"
 }
 
-// At 0:05 there's 40G free, and 30G of it is held for a_big, which needs the reserve as well.
-test "an ordinary file leaves the reserve on top of the held room, and an express file needn't" {
-  (asker, read) = each(("ann", "0:12:10 drive 1 reads a_big"), ("bo", "0:05:00 drive 1 reads a2"))
-  late = "0:05 request {asker} a2"
+// At 0:05 there's 40G free, and a_big needs 30G and the reserve.
+test "any file leaves the reserve on top of the room that's held for an ordinary file" {
+  late = "0:05 request {each("ann", "bo")} a2"
   events: List<Str> = ["0:00 request ann a1", "0:00 request ann a_big", late]
 
   played = play(Sample { disk: "50G", events }, overdue: 3m, limit: 1, reserve: "20G")
-  expect played.decisions[2] == read
+  expect played.decisions[2] == "0:12:10 drive 1 reads a_big"
+}
+
+// Di's request makes a1 an express file. At 0:04 there's 40G free, and 10G is held for it.
+test "only an ordinary file leaves the reserve on top of the room that's held for an express file" {
+  (asker, next) = each(("bo", "0:05:15 drive 1 reads a1"), ("cy", "0:04:00 drive 2 reads b_big"))
+  late = "0:04 request {asker} b_big"
+  sample = beside_a_busy_drive("70G", ["0:03 request di a1", late])
+
+  expect play(sample, overdue: 2m, limit: 1, reserve: "10G").decisions[5] == next
 }
 
 // In these, a 30G file can't leave the reserve free even on an empty disk.
