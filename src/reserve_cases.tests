@@ -18,11 +18,11 @@ const full_disk = """
   0:20 request bo b
   """
 
-fn expect_bad_option(arguments: Str, option: Str) {
+fn expect_refusal(arguments: Str, history: Str, named: Str) {
   scenarios.run(main.main, autostart: false, () => {
-    write_file("history.txt", full_disk)
+    write_file("history.txt", history)
     refused = run_command(arguments)
-    expect refused.exit_code == 2 and refused.stdout == "" and refused.stderr.contains(option)
+    expect refused.exit_code == 2 and refused.stdout == "" and refused.stderr.contains(named)
   })
 }
 
@@ -216,11 +216,11 @@ test "a batch is sized to the room outside the reserve" with scenarios {
 }
 
 test "a reserve without an express lane is a bad option" with scenarios {
-  expect_bad_option("--reserve 20G history.txt", "--express")
+  expect_refusal("--reserve 20G history.txt", full_disk, "--express")
 }
 
 test "a reserve that isn't a size is a bad option" with scenarios {
-  expect_bad_option("--express 1 --reserve lots history.txt", "--reserve")
+  expect_refusal("--express 1 --reserve lots history.txt", full_disk, "--reserve")
 }
 
 test "a trickle of express requests doesn't keep an overdue file out" with scenarios {
@@ -350,4 +350,73 @@ test "room that's held for an express file leaves the reserve open to another" w
 
     """
   expect_report("--express 1 --reserve 30G --overdue 1m history.txt", history, report)
+}
+
+test "a reserve that leaves no room for an ordinary request's file is refused" with scenarios {
+  history = """
+    drives 1
+    disk 100G
+    keep 1h
+    file big.nc T1 0 95G
+    file s.nc T1 95G 1G
+    file b.nc T2 0 10G
+    0:00 request ann big.nc
+    0:00 request ann s.nc
+    4:10 request bo b.nc
+    """
+  expect_refusal("--express 1 --reserve 20G history.txt", history, "--reserve")
+}
+
+test "the refusal names the largest such file, even if its request is canceled" with scenarios {
+  history = """
+    drives 1
+    disk 100G
+    keep 1h
+    file first.nc T1 0 85G
+    file huge.nc T1 85G 90G
+    file solo.nc T2 0 95G
+    0:00 request bo solo.nc
+    0:01 request ann first.nc
+    0:01 request ann huge.nc
+    0:02 cancel ann huge.nc
+    """
+  expect_refusal("--express 1 --reserve 20G history.txt", history, "huge.nc")
+}
+
+test "a file may just fit beside the reserve, or be larger if no ordinary request wants it"
+    with scenarios {
+  history = """
+    drives 1
+    disk 100G
+    keep 1h
+    file big.nc T1 0 95G
+    file s.nc T1 95G 1G
+    file b.nc T2 0 98G
+    file unused.nc T3 0 99G
+    0:00 request ann big.nc
+    0:00 request ann s.nc
+    4:10 request bo b.nc
+    """
+  report = """
+    The queues first differ at decision 3:
+      old  0:07:50 drive 1 reads s.nc
+      new  1:07:50 drive 1 reads s.nc
+
+                           Old      New
+    Tape changes             2        2
+    Requests served          3        3
+    Requests canceled        0        0
+    Mean wait          0:08:18  0:28:18
+    Longest wait       0:09:09  1:07:54
+    Express requests         1        1
+    Express mean wait  0:09:09  0:09:09
+    Other mean wait    0:07:52  0:37:52
+
+                              Old      New  Old mean  New mean      Old      New
+    Researcher  Requests  cancels  cancels      wait      wait  longest  longest
+    ann                2        0        0   0:07:52   0:37:52  0:07:54  1:07:54
+    bo                 1        0        0   0:09:09   0:09:09  0:09:09  0:09:09
+
+    """
+  expect_report("--express 1 --reserve 5G history.txt", history, report)
 }
