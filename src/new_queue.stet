@@ -38,13 +38,11 @@ pub fn replay(history: History, policy: Policy, lane: ExpressLane) -> Run {
   // unless an express or overdue request needs them.
   claim before Library.start(state, decision) { yields_to_express(state, policy, lane, decision) }
 
-  // **Only an express file's read leaves less than the reserve free,** apart from a file that
-  // couldn't be read otherwise, and then the disk has nothing else on it.
+  // **Only an express file's read leaves less than the reserve free.**
   claim before Library.start(state, decision) {
     if decision.action is :read(file)
         and state.disk.size - state.disk.used - file.size < policy.reserve {
       is_express_file(state, lane, file)
-        or (state.disk.size - file.size < policy.reserve and state.disk.used == 0)
     }
   }
 
@@ -107,9 +105,7 @@ fn decide(state: Library, policy: Policy, lane: ExpressLane) -> Decision? {
   claim if result is none { has_no_work(state, policy, lane, state.now) }
 
   // Whatever the rules above make it wait for, it never waits for something that won't happen.
-  claim if result is none and state.is_stalled() { awaits_last_resort(state, policy) } by {
-    stall_leaves_work(state, policy, lane)
-  }
+  claim if result is none { not state.is_stalled() } by { stall_leaves_work(state, policy, lane) }
 
   if not state.drives.all.any(drive => drive.is_idle(state.now)) { return none }
   overdue = overdue_position(state, policy)
@@ -345,12 +341,6 @@ spec fn is_last_resort(state: Library, policy: Policy, file: File, at: Int) -> B
     and state.disk.used == 0
 }
 
-// The oldest request's file could never leave the reserve free, and it isn't overdue yet.
-spec fn awaits_last_resort(state: Library, policy: Policy) -> Bool {
-  oldest = state.requests.queue.first() else return false
-  oldest.file.size + policy.reserve > state.disk.size and not is_overdue(policy, oldest, state.now)
-}
-
 // Room that's held for the oldest request counts as taken.
 spec fn leaves_reserve(state: Library, policy: Policy, file: File, at: Int) -> Bool {
   held = match state.requests.queue.first() {
@@ -361,13 +351,11 @@ spec fn leaves_reserve(state: Library, policy: Policy, file: File, at: Int) -> B
   state.disk.used + held + file.size + policy.reserve <= state.disk.size
 }
 
-// With the disk empty and every drive idle, some job may start, now or at the oldest's deadline.
+// With the disk empty and every drive idle, some job may always start.
 proof fn stall_leaves_work(state: Library, policy: Policy, lane: ExpressLane) {
-  claim if state.is_stalled() and has_no_work(state, policy, lane, state.now) {
-    awaits_last_resort(state, policy)
-  }
+  claim if state.is_stalled() { not has_no_work(state, policy, lane, state.now) }
 
-  if not state.is_stalled() or awaits_last_resort(state, policy) { return }
+  if not state.is_stalled() { return }
   queue = state.requests.queue
 
   // The oldest request's file has room, so it may be read if its tape is in a drive.

@@ -1,6 +1,6 @@
 // Writes random histories out as text, and checks every figure that the real main prints for them.
 import random
-import server/scenarios { run_command }
+import server/scenarios { CommandResult, run_command }
 import ./choices { is_express }
 import ./express { ExpressLane }
 import ./history { Event }
@@ -145,5 +145,29 @@ test "the report has the figures of the history that was written" with scenarios
     printed = run_command("{options} -", input: history_text(sample))
     expect printed.exit_code == 0 and printed.stderr == ""
     expect printed.stdout.lines().map(line => line.words().list().join(" ")) == expected.join([""])
+  })
+}
+
+test "a reserve is refused just if it leaves no room for an ordinary request's file"
+    with scenarios {
+  var rng = random.new(each(0..100))
+  sample = if each(false, true) { bursty_history(edit rng) } else { random_history(edit rng) }
+  limit = pick(edit rng, [1, 3, 8, 16])
+  ordinary =
+    sample.events.filter(event => event.verb is :request and not is_express(sample, limit, event))
+  largest = ordinary.sorted_by(request => -request.file.size).first()?.file
+
+  // If every request is express, any reserve will do.
+  most = largest.map(file => sample.site.disk_size - file.size) else 1_000_000_000_000_000_000
+
+  scenarios.run(main.main, autostart: false, () => {
+    text = history_text(sample)
+    expect run_command("--express {limit} --reserve {most} -", input: text).exit_code == 0
+
+    file = largest else return
+    expect run_command("--express {limit} --reserve {most + 1} -", input: text) == CommandResult {
+      exit_code: 2,
+      stderr: "which-tape: --reserve leaves no room for f{Int(file.id)}, so it can be at most {most} bytes\n",
+    }
   })
 }
