@@ -1,10 +1,7 @@
 # Notes
 
 ## Open questions
-1. **What should happen to a file that's too big for the reserve?** If a file is larger than the disk less
-   `--reserve`, and isn't an express file, no read of it can leave the reserve free. The reserve's ticket
-   would have it wait forever, against rule 5. Rule 5 wins, as a last resort: the file is read once it's
-   the oldest request, it's overdue and the disk is empty. The other way is to refuse such a history.
+None.
 
 ## Rules that must always hold
 1. A tape is never in two drives.
@@ -12,7 +9,7 @@
 3. Overdue requests get the next available mount, oldest first, whatever `--express` is. (The old queue
    has no such rule.)
 4. Canceling my request never cancels anyone else's request for the same file.
-5. If I don't cancel, I get my file, whatever `--express` and `--reserve` are.
+5. If I don't cancel, I get my file, whatever `--express` and `--reserve` are, unless the run is refused.
 6. Both queues face the same library and the same timing, so any difference comes from their choices.
 7. In the new queue, unless an overdue request needs a mount, no drive sits idle while a file on a shelved
    tape is wanted and has room, except a drive whose own tape an overdue request needs.
@@ -22,8 +19,7 @@
    changes are the same in both.
 10. In the new queue, while an express file has room and its tape is shelved, no drive starts a mount, or a
     read after its tape's turn, unless an express or overdue request needs the tape that it mounts or reads.
-11. In the new queue, no read of a file that isn't an express file leaves less than the reserve free. The one
-    exception is a file that's too big for that even on an empty disk (question 1).
+11. In the new queue, no read of a file that isn't an express file leaves less than the reserve free.
 12. The old queue's figures are the same whatever the reserve is.
 13. In the new queue, once the oldest request is overdue, no read of another file leaves less free than that
     request needs to start, reserve included.
@@ -95,8 +91,13 @@
   wait. Both columns cover the same requests, canceled ones included. A mean of no requests is `-`.
 
 ## Other rules, for the reserve
-- `--reserve SIZE` is written like a history's sizes, so it's one word and at most 1000P. It may be larger
-  than the disk. The default is 0, and anything more is a bad option unless `--express` is 1 or more.
+- `--reserve SIZE` is written like a history's sizes, so it's one word and at most 1000P. The default is
+  0, and anything more is a bad option unless `--express` is 1 or more.
+- A run is refused if a request that isn't express wants a file larger than the disk less the reserve, even if
+  it's canceled, shared with an express request or served at once. If every request is express, any reserve will
+  do, even one larger than the disk. Mistakes in the history are reported first.
+- The refusal names the largest such file, or on a tie the first that such a request wants. It gives the largest
+  reserve that would be accepted in bytes.
 - In the new queue, a file that isn't an express file only has room if at least SIZE would still be free
   once its read starts. Express files on the disk take up room like any others.
 - An express file may use the reserve, and so it has room for all who want it, express or not. It's an

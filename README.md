@@ -81,9 +81,11 @@ a longer `--overdue`.
 it needs is held for it. For an ordinary file that's its size and the reserve, so an express file may wait
 even though the whole reserve is free. Otherwise a trickle of them could keep a large file out for ever.
 
-A file that's larger than the disk less the reserve could never leave SIZE free. Unless it's express, it
-waits until it's the oldest request, it's overdue and the disk is empty, and is read then. Pulls stop while
-the disk empties, so keep the reserve small enough for the largest file to fit beside it.
+A file that's larger than the disk less the reserve could never leave SIZE free. So if any request that isn't
+express wants one, the run is refused with exit code 2. The message names the largest, and what would fit:
+
+    $ tmp/main --express 1 --reserve 70G examples/full_disk.txt
+    which-tape: --reserve leaves no room for a1, so it can be at most 60000000000 bytes
 
 ## A history
 
@@ -117,8 +119,8 @@ The disk:
 - A read starts only when its file has room on disk. The file holds that room until `keep` after the end
   of its read, and no longer.
 - Reading an ordinary file, which is one that no express request is waiting for, leaves the reserve free.
-  The exception is a file that's too big for that even on an empty disk. It's only read for the oldest
-  request, once that's overdue and the disk is empty.
+- A reserve is only accepted if every request that isn't express has a file that could leave it free, and any
+  such reserve passes that check. The one that a refusal suggests is the largest of them.
 - Once the oldest queued request is overdue, no read of another file leaves less free than that request needs
   to start. That's its file's size, and the reserve too if it's an ordinary file.
 
@@ -135,6 +137,7 @@ Drives and tapes, where a file only "has room" if the disk's rules would let its
   - To a tape with a wanted file that has room, if none of its own wanted files has room.
   - To a tape with an express file that has room, if its own turn is over, it has no express file with
     room, and no idle drive could give up its tape for lack of room.
+- While anyone is waiting, the disk is never left empty with every drive idle.
 - A drive is never left idle when the rules in NOTES.md give it work, even in the second that a request
   becomes overdue. So unless an overdue request needs a mount, no drive sits idle while a file on a shelved
   tape is wanted and has room, except a drive whose own tape an overdue request needs.
@@ -149,6 +152,7 @@ didn't make in any drive, and it's the earliest of those. The decision's number 
   and giving an express mount to the oldest express request.
 - All of the C code, so every rule for the old queue, and that both queues face the same library. The C
   code also checks on every run that no request is left over.
+- Which file a refused reserve's message names.
 - That a batch is sized to the room outside the reserve, and that the old queue's figures are the same
   whatever the reserve is.
 - That runs with the same decisions have the same waits and the same count of tape changes.

@@ -92,6 +92,17 @@ test "the new queue keeps every rule with an express lane" {
   audit_new_queue(sample, policy, pick(edit rng, [1, 2, 4, 8, 16, 1_000_000]))
 }
 
+// The program refuses a history in which an ordinary request's file can't leave the reserve free,
+// so this leaves those requests out. Express requests for such files stay.
+fn audit_with_reserve(sample: History, policy: Policy, limit: ExpressLimit) {
+  events = sample.events.filter(
+    event => event.verb is :cancel
+      or event.file.size + policy.reserve <= sample.site.disk_size
+      or is_express(sample, limit, event)
+  )
+  audit_new_queue(History { ..sample, events }, policy, limit)
+}
+
 test "the new queue keeps every rule with a reserve" {
   var rng = random.new(each(0..1000))
   sample = random_history(edit rng)
@@ -105,7 +116,7 @@ test "the new queue keeps every rule with a reserve" {
     reserve: pick(edit rng, [spare / 10, spare / 2, spare, spare + 1, disk / 2, disk, 2 * disk]),
   }
 
-  audit_new_queue(sample, policy, pick(edit rng, [1, 2, 4, 8, 16]))
+  audit_with_reserve(sample, policy, pick(edit rng, [1, 2, 4, 8, 16]))
 }
 
 // Here `stet test --for` tries new histories, and a deadline can fall between the other events.
@@ -117,5 +128,5 @@ test "the new queue keeps every rule under any policy" (seed: u32, overdue_after
   audit_new_queue(sample, policy, 1 + rng.below(16))
 
   reserve = rng.below(sample.site.disk_size)
-  audit_new_queue(sample, Policy { ..policy, reserve }, 1 + rng.below(16))
+  audit_with_reserve(sample, Policy { ..policy, reserve }, 1 + rng.below(16))
 }

@@ -161,8 +161,8 @@ fn Backlog.ahead(self) -> [Event] { @queue[..@owed_mount() else @queue.size] }
 
 fn Backlog.fits(self, file: File) -> Bool { file.size <= @room_for(file) }
 
-// Only an express file may use the reserve, or the oldest overdue request's file on an empty disk,
-// if it could never be read otherwise. Any other file leaves all the room that this request needs.
+// Only an express file may use the reserve. Once the oldest request is overdue, any other file
+// leaves all the room that it needs.
 fn Backlog.room_for(self, file: File) -> Int {
   oldest = @queue[0]
   is_held = @is_overdue(oldest) and oldest.file != file
@@ -170,12 +170,8 @@ fn Backlog.room_for(self, file: File) -> Int {
     return @free_room - oldest.file.size - @policy.reserve
   }
 
-  is_last_resort = @is_overdue(oldest)
-    and oldest.file == file
-    and @free_room == @scene.site.disk_size
-    and @free_room - file.size < @policy.reserve
   held = if is_held { oldest.file.size } else { 0 }
-  @free_room - held - if @is_express_file(file) or is_last_resort { 0 } else { @policy.reserve }
+  @free_room - held - if @is_express_file(file) { 0 } else { @policy.reserve }
 }
 
 fn Backlog.is_express_file(self, file: File) -> Bool {

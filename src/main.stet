@@ -9,6 +9,7 @@ import ./new_queue { Policy }
 import ./old_queue
 import ./parser
 import ./report { Comparison }
+import ./reserve
 import ./units { Period, SizeOption }
 
 // Compares two tape recall queues on a history of requests.
@@ -46,6 +47,11 @@ fn main() -> u8 {
   }
 
   lane = ExpressLane(history, options.express)
+  reserve.check(history, lane, policy.reserve) catch e {
+    name = names.file(e.file.id)
+    return complain(2, "--reserve leaves no room for {name}, so it can be at most {e.most} bytes")
+  }
+
   old_run = old_queue.replay(history)
   new_run = new_queue.replay(history, policy, lane)
   comparison = Comparison { history, names, lane, old_run, new_run }

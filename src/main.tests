@@ -185,6 +185,33 @@ test "a reserve is refused with --express 0, before the history is read" with sc
   })
 }
 
+test "a file that's too big for the reserve is refused, though an express request shares it"
+    with scenarios {
+  // Bo asks first, but it's Ann's requests that decide which of the two equal files is named.
+  events: List<Str> = [
+    "0:00 request bo a_big",
+    "0:00 request cy b_big",
+    "0:30 request ann b_big",
+    "0:30 request ann a_big",
+  ]
+
+  with_tool(() => {
+    history = Sample { disk: "40G", events }.text()
+    reserve = each("10000000001", "40G", "1000P")
+    expect run_command("--express 1 --reserve {reserve} -", input: history) == CommandResult {
+      exit_code: 2,
+      stderr: "which-tape: --reserve leaves no room for b_big, so it can be at most 10000000000 bytes\n",
+    }
+  })
+}
+
+test "a mistake in the history is reported before a reserve that's too large" with scenarios {
+  with_tool(() => {
+    refused = run_command("--express 1 --reserve 1T -", input: interleaved() + "\nfile x A 0 1G")
+    expect refused.exit_code == 1 and refused.stderr.contains("overlaps")
+  })
+}
+
 test "--reserve only takes a size that a history could have" with scenarios {
   size = each("-1", "-1G", "0.5", "G", "10%", "'2 G'", "", "1001P", "99999999999999999999")
 
@@ -205,7 +232,7 @@ fn old_figures(report: Str) -> List<Str> {
 }
 
 test "the old queue's figures are the same whatever the reserve is" with scenarios {
-  reserve = each("981G", "0.99T", "931GiB", "1T", "1000P")
+  reserve = each("981G", "0.99T", "921GiB")
 
   with_tool(() => {
     without = run_command("--express 1 -", input: interleaved())

@@ -7,6 +7,7 @@ import ./express { ExpressLane }
 import ./history { File, FileId, History, TapeId }
 import ./library { Library }
 import ./requests { Request }
+import ./reserve
 import ./run { Decision, Run }
 import ./units { ByteCount, Seconds }
 
@@ -17,7 +18,7 @@ import ./units { ByteCount, Seconds }
 pub data Policy { overdue_after: Seconds, turn: Seconds, reserve: ByteCount = 0 }
 
 pub fn replay(history: History, policy: Policy, lane: ExpressLane) -> Run {
-  proved require history.is_valid()
+  proved require history.is_valid() and reserve.is_workable(history, lane, policy.reserve)
 
   // **Overdue requests get the next available mount, oldest first,** all through the run.
   claim before Library.start(state, decision) {
@@ -73,6 +74,9 @@ pub fn replay(history: History, policy: Policy, lane: ExpressLane) -> Run {
     every second in state.now..to { blocks_no_drive(state, policy, lane, second) }
   }
 
+  // **The queue never stalls** with someone waiting, the disk empty and every drive idle.
+  claim before Library.advance(state, _) { not state.is_stalled() }
+
   // **If I don't cancel, I get my file.** The first claim rules out a run that gives up on me.
   claim before Library.finish(state) { state.requests.queue.is_empty() }
   claim result.accounts_for(history.events)
@@ -105,7 +109,9 @@ fn decide(state: Library, policy: Policy, lane: ExpressLane) -> Decision? {
   claim if result is none { has_no_work(state, policy, lane, state.now) }
 
   // Whatever the rules above make it wait for, it never waits for something that won't happen.
-  claim if result is none { not state.is_stalled() } by { stall_leaves_work(state, policy, lane) }
+  claim if result is none and fits_empty_disk(state, policy, lane) { not state.is_stalled() } by {
+    stall_leaves_work(state, policy, lane)
+  }
 
   if not state.drives.all.any(drive => drive.is_idle(state.now)) { return none }
   overdue = overdue_position(state, policy)
@@ -317,9 +323,7 @@ spec fn may_mount(
 spec fn has_room(state: Library, policy: Policy, lane: ExpressLane, file: File, at: Int) -> Bool {
   state.disk.used + file.size <= state.disk.size
     and leaves_room_for_oldest(state, policy, lane, file, at)
-    and (leaves_reserve(state, policy, file, at)
-      or is_express_file(state, lane, file)
-      or is_last_resort(state, policy, file, at))
+    and (leaves_reserve(state, policy, file, at) or is_express_file(state, lane, file))
 }
 
 // The least free room with which a read of the file could start.
@@ -329,16 +333,6 @@ spec fn room_to_start(state: Library, policy: Policy, lane: ExpressLane, file: F
 
 spec fn is_express_file(state: Library, lane: ExpressLane, file: File) -> Bool {
   any request in state.requests.queue { request.file == file and lane.has(request.ticket) }
-}
-
-// The file could never leave the reserve free. It's the oldest request's, which is overdue, and the
-// disk is empty.
-spec fn is_last_resort(state: Library, policy: Policy, file: File, at: Int) -> Bool {
-  oldest = state.requests.queue.first() else return false
-  oldest.file == file
-    and file.size + policy.reserve > state.disk.size
-    and is_overdue(policy, oldest, at)
-    and state.disk.used == 0
 }
 
 // Room that's held for the oldest request counts as taken.
@@ -351,8 +345,16 @@ spec fn leaves_reserve(state: Library, policy: Policy, file: File, at: Int) -> B
   state.disk.used + held + file.size + policy.reserve <= state.disk.size
 }
 
+// Each queued request is express, or its file would leave the reserve free on an empty disk.
+spec fn fits_empty_disk(state: Library, policy: Policy, lane: ExpressLane) -> Bool {
+  every request in state.requests.queue {
+    lane.has(request.ticket) or request.file.size + policy.reserve <= state.disk.size
+  }
+}
+
 // With the disk empty and every drive idle, some job may always start.
 proof fn stall_leaves_work(state: Library, policy: Policy, lane: ExpressLane) {
+  require fits_empty_disk(state, policy, lane)
   claim if state.is_stalled() { not has_no_work(state, policy, lane, state.now) }
 
   if not state.is_stalled() { return }
@@ -408,19 +410,8 @@ fn count_overdue(state: Library, policy: Policy) -> Size {
   state.requests.queue.partition_point(request => request.asked_at <= cutoff)
 }
 
-// Such a file can't leave the reserve free even on an empty disk.
-fn is_oversized(state: Library, policy: Policy, file: File) -> Bool {
-  file.size > state.disk.size - policy.reserve
-}
-
-// A request that becomes overdue may take a drive that's waiting for room. If it's the oldest and
-// its file is oversized, it may get room too.
+// A request that becomes overdue may take a drive that's waiting for room.
 fn next_deadline(state: Library, policy: Policy) -> Seconds? {
-  oldest = try state.requests.queue.first()
-  if is_oversized(state, policy, oldest.file) and policy.deadline(oldest) > state.now {
-    return policy.deadline(oldest)
-  }
-
   deadline = policy.deadline(state.requests.queue[try oldest_shelved(state)])
   if deadline > state.now { deadline } else { none }
 }
@@ -444,17 +435,13 @@ fn Room.new(state: Library, policy: Policy, lane: ExpressLane) -> Room {
 
   // An ordinary file needs the reserve free as well, so that's held for it too.
   queue = state.requests.queue
-  if held_for is none
-      or queue.any(request => held_for == request.file and lane.has(request.ticket)) {
-    express = queue.filter(request => room.needs_reserve(request.file) and lane.has(request.ticket))
-    room.exempt = Set.of(express.map(request => request.file))
+  if held_for is some(file)
+      and not queue.any(request => request.file == file and lane.has(request.ticket)) {
+    return room
   }
 
-  // An oversized file would otherwise wait forever. It takes as little of the reserve as it can.
-  if held_for is some(file) and is_oversized(state, policy, file) and state.disk.used == 0 {
-    room.exempt.add(file)
-  }
-
+  express = queue.filter(request => room.needs_reserve(request.file) and lane.has(request.ticket))
+  room.exempt = Set.of(express.map(request => request.file))
   room
 }
 

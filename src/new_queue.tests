@@ -399,34 +399,9 @@ test "only an ordinary file leaves the reserve on top of the room that's held fo
   expect play(sample, overdue: 2m, limit: 1, reserve: "10G").decisions[5] == next
 }
 
-// In these, a 30G file can't leave the reserve free even on an empty disk.
-test "a file that's too big for the reserve is read once it's overdue, shelved or not" {
-  (other, read) = each(("a1", "4:00:00 drive 1 reads a_big"), ("b1", "4:02:36 drive 1 reads a_big"))
-  asks_other = "0:00 request ann {other}"
-  events: List<Str> = ["0:00 request ann a_big", asks_other]
-
-  played = play(Sample { disk: "40G", events }, limit: 1, reserve: "10000000001")
-  expect played.decisions.last() == read
-}
-
-test "a file that's too big for the reserve waits for an empty disk" {
-  events: List<Str> = ["0:00 request ann a_big", "0:00 request ann a1"]
-  played = play(Sample { disk: "40G", events }, overdue: 5m, limit: 1, reserve: "20G")
-
-  expect played.decisions[1..] == ["0:01:30 drive 1 reads a1", "0:12:10 drive 1 reads a_big"]
-}
-
-test "a file that's too big for the reserve may be canceled or become express in the meantime" {
-  (later, expected) = each(("1:00 cancel ann big", "A a1"), ("1:00 request bo big", "A a1 D big"))
-  events: List<Str> = ["0:00 request ann big", "0:00 request ann a1", later]
-  played = play(Sample { disk: "40G", events }, limit: 1, reserve: "20G")
-
-  expect order(played) == expected and played.outcomes[0].contains(" 1:0")
-}
-
-test "everyone gets their file even if the reserve is the whole disk, or more" {
-  events: List<Str> = ["0:00 request ann b1", "0:00 request ann a1", "0:01 request bo c1"]
+test "express requests are served even if the reserve is the whole disk, or more" {
+  events: List<Str> = ["0:00 request ann b1", "0:00 request cy a1", "0:01 request bo c1"]
   played = play(Sample { disk: "40G", events }, limit: 1, reserve: each("40G", "1000P"))
 
-  expect order(played) == "C c1 B b1 A a1"
+  expect order(played) == "B b1 A a1 C c1"
 }

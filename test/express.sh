@@ -40,5 +40,8 @@ grep -Eq '^Express requests +100000 +100000$' report
 # A million requests, with a disk that the pulls would fill.
 compare 2000 10 3T 300G
 
-# The largest reserve is too much for any ordinary file, and still everyone is served.
-compare 10 10 5T 1000P
+# The largest reserve that's accepted just leaves room for a 37G file, and everyone is served.
+compare 10 10 5T 4963G
+
+# If every request is express, any reserve is accepted.
+compare 10 1000000 5T 1000P
