@@ -311,3 +311,90 @@ test "a limit that isn't a whole number is a bad option" with scenarios {
     expect refused.exit_code == 2 and refused.stdout == "" and refused.stderr.contains("--express")
   })
 }
+
+test "later express requests don't keep an earlier one from its mount" with scenarios {
+  history = """
+    drives 1
+    disk 6T
+    keep 1h
+    file b.nc T2 0 1G
+    file x0.nc T1 0G 50G
+    file x1.nc T1 50G 50G
+    file x2.nc T1 100G 50G
+    file x3.nc T1 150G 50G
+    file x4.nc T1 200G 50G
+    file x5.nc T1 250G 50G
+    0:00 request r0 x0.nc
+    0:01 request bo b.nc
+    0:02 request r1 x1.nc
+    0:04 request r2 x2.nc
+    0:06 request r3 x3.nc
+    0:08 request r4 x4.nc
+    0:10 request r5 x5.nc
+    """
+  report = """
+    The queues first differ at decision 3:
+      old  0:04:50 drive 1 mounts T2 in place of T1
+      new  0:04:50 drive 1 reads x1.nc
+
+                           Old      New
+    Tape changes             3        3
+    Requests served          7        7
+    Requests canceled        0        0
+    Mean wait          0:11:46  0:11:30
+    Longest wait       0:16:52  0:16:54
+    Express requests         7        7
+    Express mean wait  0:11:46  0:11:30
+    Other mean wait          -        -
+
+                              Old      New  Old mean  New mean      Old      New
+    Researcher  Requests  cancels  cancels      wait      wait  longest  longest
+    bo                 1        0        0   0:06:30   0:09:51  0:06:30  0:09:51
+    r0                 1        0        0   0:04:50   0:04:50  0:04:50  0:04:50
+    r1                 1        0        0   0:11:32   0:06:10  0:11:32  0:06:10
+    r2                 1        0        0   0:12:52   0:12:54  0:12:52  0:12:54
+    r3                 1        0        0   0:14:12   0:14:14  0:14:12  0:14:14
+    r4                 1        0        0   0:15:32   0:15:34  0:15:32  0:15:34
+    r5                 1        0        0   0:16:52   0:16:54  0:16:52  0:16:54
+
+    """
+  expect_report("--express 1 --turn 5m history.txt", history, report)
+}
+
+test "after its turn, a tape is only swept for the express requests that are ahead" with scenarios {
+  history = """
+    drives 1
+    disk 6T
+    keep 1h
+    file a.nc T1 0 10G
+    file late.nc T1 10G 10G
+    file early.nc T1 100G 10G
+    file b.nc T2 0 10G
+    0:00 request ann a.nc
+    0:01 request cy early.nc
+    0:01 request bo b.nc
+    0:01 request di late.nc
+    """
+  report = """
+    The two queues made the same decisions.
+
+                           Old      New
+    Tape changes             3        3
+    Requests served          4        4
+    Requests canceled        0        0
+    Mean wait          0:04:30  0:04:30
+    Longest wait       0:08:37  0:08:37
+    Express requests         4        4
+    Express mean wait  0:04:30  0:04:30
+    Other mean wait          -        -
+
+                              Old      New  Old mean  New mean      Old      New
+    Researcher  Requests  cancels  cancels      wait      wait  longest  longest
+    ann                1        0        0   0:02:10   0:02:10  0:02:10  0:02:10
+    bo                 1        0        0   0:05:15   0:05:15  0:05:15  0:05:15
+    cy                 1        0        0   0:01:57   0:01:57  0:01:57  0:01:57
+    di                 1        0        0   0:08:37   0:08:37  0:08:37  0:08:37
+
+    """
+  expect_report("--express 1 --turn 0s history.txt", history, report)
+}
