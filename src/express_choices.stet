@@ -28,6 +28,26 @@ spec fn yields_to_express(
   }
 }
 
+// While an express request has room and needs a mount, a tape that has had its turn is only read
+// for an express request that's ahead of it.
+spec fn keeps_express_order(
+  state: Library,
+  policy: Policy,
+  lane: ExpressLane,
+  decision: Decision,
+) -> Bool {
+  :read(file) = decision.action else return true
+  drive = state.drives.all.get(decision.drive) else return false
+  queue = state.requests.queue
+  not has_had_turn(state, policy, drive) or every position, request in queue {
+    if is_favored(state, policy, lane, request) and is_shelved(state, request.file.tape) {
+      any earlier in 0..position {
+        queue[earlier].file == file and lane.has(queue[earlier].ticket)
+      }
+    }
+  }
+}
+
 spec fn needs_express_mount(state: Library, policy: Policy, lane: ExpressLane) -> Bool {
   any request in state.requests.queue {
     is_favored(state, policy, lane, request) and is_shelved(state, request.file.tape)

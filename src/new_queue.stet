@@ -39,6 +39,9 @@ pub fn replay(history: History, policy: Policy, lane: ExpressLane) -> Run {
   // unless an express or overdue request needs them.
   claim before Library.start(state, decision) { yields_to_express(state, policy, lane, decision) }
 
+  // **Nor do later express requests prolong a turn,** unless an overdue request needs the tape.
+  claim before Library.start(state, decision) { keeps_express_order(state, policy, lane, decision) }
+
   // **Only an express file's read leaves less than the reserve free.**
   claim before Library.start(state, decision) {
     if decision.action is :read(file)
