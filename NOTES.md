@@ -23,6 +23,8 @@ None.
 12. The old queue's figures are the same whatever the reserve is.
 13. In the new queue, once the oldest request is overdue, no read of another file leaves less free than that
     request needs to start, reserve included.
+14. In the new queue, while an express request has room and needs a mount, a tape past its turn that no overdue
+    request needs is only read for earlier express requests.
 
 ## Other rules
 - A request is overdue once it has waited `--overdue`, which is 4h by default.
@@ -83,7 +85,10 @@ None.
   wants a file on that tape that has room.
 - An express mount is for the oldest express request whose file has room and whose tape is shelved, with
   ties in line order. There's none while an overdue request needs a mount.
-- It takes an idle drive that's empty or whose tape nobody needs, or else one whose tape is needed only for
+- While there's such a request, a drive whose turn is over, and whose tape no overdue request needs, only makes
+  express reads for requests ahead of it, and sweeps over just their files. When none of those has room, the
+  express mount may take the drive, though later express files are left on its tape.
+- An express mount takes an idle drive that's empty or whose tape nobody needs, or else one whose tape is needed only for
   files that have no room, or else one whose tape's turn is over. Within a kind, it's the one idle longest,
   and then the lowest numbered. It never unloads a tape that an overdue request needs.
 - An express mount is a tape change and starts a turn, and an express request becomes overdue, like any other.

@@ -48,7 +48,8 @@ file, and 3 if the report couldn't be written.
 With `--express N`, a request is express if its researcher made at most N requests in the hour that ends
 with it. N is a whole number from 0 to 1000000, and the default of 0 means no express lane. The new queue
 reads express files first, and mounts their tapes before any batch, oldest first. For that it may unload
-a tape that still has files to read, once its turn is over. The old queue doesn't change.
+a tape that still has files to read, once its turn is over, even if later express requests want them. The old
+queue doesn't change.
 
 Three more rows in the report show what that gains, and what it costs the others:
 
@@ -131,12 +132,14 @@ Drives and tapes, where a file only "has room" if the disk's rules would let its
   that starts after its tape's turn. A turn begins when the tape's mount ends, and nothing else renews it.
 - While an express file has room and its tape is shelved, no drive starts a mount, or a read after its
   tape's turn, unless an express or overdue request needs the tape that it mounts or reads.
+- While an express request has room and needs a mount, a tape past its turn that no overdue request needs
+  is only read for express requests that are ahead of it.
 - A tape that an overdue request needs is only unloaded for an overdue request that's ahead of it.
 - Any other needed tape may be unloaded for an overdue request too. Apart from that, it stays in while an
   idle drive is empty or has a tape that nobody needs. If there's no such drive, it only gives way:
   - To a tape with a wanted file that has room, if none of its own wanted files has room.
-  - To a tape with an express file that has room, if its own turn is over, it has no express file with
-    room, and no idle drive could give up its tape for lack of room.
+  - To an express request whose file has room, if its own turn is over, no earlier express request has a
+    file with room on it, and no idle drive could give up its tape for lack of room.
 - While anyone is waiting, the disk is never left empty with every drive idle.
 - A drive is never left idle when the rules in NOTES.md give it work, even in the second that a request
   becomes overdue. So unless an overdue request needs a mount, no drive sits idle while a file on a shelved

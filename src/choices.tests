@@ -50,7 +50,7 @@ fn Backlog.express_read(self) -> Decision? {
     is_overdue_first =
       @owed_mount() is not none or @with_room(drive, @queue).any(request => @is_overdue(request))
     if is_overdue_first and not @is_in_turn(drive) { continue }
-    if sweep(drive, @with_room(drive, @favored)) is some(file) {
+    if sweep(drive, @with_room(drive, @may_go_first(drive))) is some(file) {
       return Decision { at: @scene.now, drive: index, action: :read(file) }
     }
   }
@@ -58,10 +58,23 @@ fn Backlog.express_read(self) -> Decision? {
   none
 }
 
+// A drive whose turn is over, and whose tape no overdue request needs, only makes express reads for
+// those ahead of the oldest express request that's waiting for a mount.
+fn Backlog.may_go_first(self, drive: Drive) -> [Event] {
+  is_kept = @queue.any(request => drive.tape == request.file.tape and @is_overdue(request))
+  if @is_in_turn(drive) or is_kept { return @favored }
+  @favored[..@oldest_for_mount() else @favored.size]
+}
+
+// The position among the express requests of the oldest whose file has room and whose tape is
+// shelved.
+fn Backlog.oldest_for_mount(self) -> Size? {
+  @favored.find_where(request => @fits(request.file) and @scene.is_shelved(request.file.tape))
+}
+
 fn Backlog.express_mount(self) -> Decision? {
   if @owed_mount() is not none { return none }
-  wanted = @favored.filter(request => @fits(request.file) and @scene.is_shelved(request.file.tape))
-  tape = (try wanted.first()).file.tape
+  tape = @favored[try @oldest_for_mount()].file.tape
   var ranks = List<(Int, Int, Size)>()
   for index, drive in @scene.drives {
     if @express_kind(drive) is some(kind) { ranks.push((kind, drive.busy_until, index)) }

@@ -40,7 +40,7 @@ spec fn keeps_express_order(
   drive = state.drives.all.get(decision.drive) else return false
   queue = state.requests.queue
   not has_had_turn(state, policy, drive) or every position, request in queue {
-    if is_favored(state, policy, lane, request) and is_shelved(state, request.file.tape) {
+    if awaits_express_mount(state, policy, lane, request) {
       any earlier in 0..position {
         queue[earlier].file == file and lane.has(queue[earlier].ticket)
       }
@@ -49,13 +49,21 @@ spec fn keeps_express_order(
 }
 
 spec fn needs_express_mount(state: Library, policy: Policy, lane: ExpressLane) -> Bool {
-  any request in state.requests.queue {
-    is_favored(state, policy, lane, request) and is_shelved(state, request.file.tape)
-  }
+  any request in state.requests.queue { awaits_express_mount(state, policy, lane, request) }
 }
 
-// The new tape has an express file with room, and the drive's own has none, so two express requests
-// can't keep taking a drive from each other. No idle drive is spare or waiting for room.
+spec fn awaits_express_mount(
+  state: Library,
+  policy: Policy,
+  lane: ExpressLane,
+  request: Request,
+) -> Bool {
+  is_favored(state, policy, lane, request) and is_shelved(state, request.file.tape)
+}
+
+// The new tape has an express request with room, and the drive's own has none that's ahead of it,
+// so two express requests can't keep taking a drive from each other. No idle drive is spare or
+// waiting for room.
 spec fn gives_way_to_express(
   state: Library,
   policy: Policy,
@@ -63,17 +71,35 @@ spec fn gives_way_to_express(
   drive: Drive,
   tape: TapeId,
 ) -> Bool {
-  has_express_file(state, policy, lane, tape)
-    and not has_express_file(state, policy, lane, drive.tape)
-    and has_had_turn(state, policy, drive)
-    and every other in state.drives.all {
-      other.idle_at > state.now or not may_give_up_tape(state, policy, lane, other, state.now)
-    }
+  goes_first = any position, request in state.requests.queue {
+    request.file.tape == tape
+      and is_favored(state, policy, lane, request)
+      and not has_express_ahead(state, policy, lane, drive, position)
+  }
+
+  goes_first and has_had_turn(state, policy, drive) and every other in state.drives.all {
+    other.idle_at > state.now or not may_give_up_tape(state, policy, lane, other, state.now)
+  }
 }
 
-spec fn has_express_file(state: Library, policy: Policy, lane: ExpressLane, tape: TapeId?) -> Bool {
+// An express request that's ahead of this position has a file with room on the drive's tape.
+spec fn has_express_ahead(
+  state: Library,
+  policy: Policy,
+  lane: ExpressLane,
+  drive: Drive,
+  position: Int,
+) -> Bool {
+  any earlier, request in state.requests.queue {
+    earlier < position
+      and drive.tape == request.file.tape
+      and is_favored(state, policy, lane, request)
+  }
+}
+
+spec fn has_express_file(state: Library, policy: Policy, lane: ExpressLane, tape: TapeId) -> Bool {
   any request in state.requests.queue {
-    tape == request.file.tape and is_favored(state, policy, lane, request)
+    request.file.tape == tape and is_favored(state, policy, lane, request)
   }
 }
 
@@ -90,24 +116,51 @@ fn choose_express(state: Library, policy: Policy, lane: ExpressLane, owed: Size?
     == state.requests.queue.find_where(request => is_owed_mount(state, policy, request, state.now))
 
   if not lane.is_open { return none }  // This saves scanning the backlog.
-  if express_read(state, policy, lane, owed) is some(read) { return read }
-  if owed is none { express_mount(state, policy, lane) } else { none }
+  next = if owed is none { express_position(state, policy, lane) } else { none }
+  if express_read(state, policy, lane, owed, next) is some(read) { return read }
+  express_mount(state, policy, lane, try next)
 }
 
-// After a tape's turn, overdue requests come first.
-fn express_read(state: Library, policy: Policy, lane: ExpressLane, owed: Size?) -> Decision? {
+// Finds the position in the queue of the oldest express request that has room and needs a mount.
+fn express_position(state: Library, policy: Policy, lane: ExpressLane) -> Size? {
+  claim result == state.requests.queue.find_where(
+    request => awaits_express_mount(state, policy, lane, request)
+  )
+
+  room = Room.new(state, policy, lane)
+  state.requests.queue.find_where(
+    request => lane.has(request.ticket)
+      and room.fits(request.file)
+      and not state.drives.holds(request.file.tape)
+  )
+}
+
+// After a tape's turn, overdue requests come first. So does the express request at `next`, which
+// needs a mount, unless an overdue request keeps the tape in its drive anyway.
+fn express_read(
+  state: Library,
+  policy: Policy,
+  lane: ExpressLane,
+  owed: Size?,
+  next: Size?,
+) -> Decision? {
   proved require owed
     == state.requests.queue.find_where(request => is_owed_mount(state, policy, request, state.now))
+  proved require owed is not none
+    or next == state.requests.queue.find_where(
+      request => awaits_express_mount(state, policy, lane, request)
+    )
   claim if result is some(decision) {
     state.allows(decision)
       and decision.action is :read(file)
       and has_room(state, policy, lane, file, state.now)
       and has_express_file(state, policy, lane, file.tape)
       and (owed is none or state.now < state.drives.all[decision.drive].loaded_at + policy.turn)
+      and keeps_express_order(state, policy, lane, decision)
   }
 
-  claim if result is none and owed is none {
-    every drive in state.drives.all { is_done_with_express(state, policy, lane, drive) }
+  claim if result is none and owed is none and next is some(position) {
+    every drive in state.drives.all { is_done_with_express(state, policy, lane, drive, position) }
   }
 
   queue = state.requests.queue
@@ -117,7 +170,10 @@ fn express_read(state: Library, policy: Policy, lane: ExpressLane, owed: Size?) 
     if not drive.is_idle(state.now) { continue }
     is_past_turn = not policy.is_in_turn(drive, state.now)
     if is_past_turn and (owed is not none or can_read(drive, overdue, room)) { continue }
-    express = queue.filter(request => drive.tape == request.file.tape and lane.has(request.ticket))
+    end = if is_past_turn and not is_needed(drive, overdue) { next } else { none }
+    express = queue[..end else queue.size].filter(
+      request => drive.tape == request.file.tape and lane.has(request.ticket)
+    )
     if next_on_tape(drive, express, room) is some(file) {
       return Decision { at: state.now, drive: index, action: :read(file) }
     }
@@ -126,21 +182,25 @@ fn express_read(state: Library, policy: Policy, lane: ExpressLane, owed: Size?) 
   none
 }
 
-// If the drive is idle and its tape has had its turn, it has no express file left to read.
+// If the drive is idle and its tape has had its turn, it has no express file left to read for a
+// request ahead of this position.
 spec fn is_done_with_express(
   state: Library,
   policy: Policy,
   lane: ExpressLane,
   drive: Drive,
+  position: Int,
 ) -> Bool {
   drive.idle_at > state.now
     or not has_had_turn(state, policy, drive)
-    or not has_express_file(state, policy, lane, drive.tape)
+    or not has_express_ahead(state, policy, lane, drive, position)
 }
 
-fn express_mount(state: Library, policy: Policy, lane: ExpressLane) -> Decision? {
+fn express_mount(state: Library, policy: Policy, lane: ExpressLane, position: Size) -> Decision? {
+  proved require state.requests.queue.get(position) is some(request)
+    and awaits_express_mount(state, policy, lane, request)
   proved require every drive in state.drives.all {
-    is_done_with_express(state, policy, lane, drive)
+    is_done_with_express(state, policy, lane, drive, position)
   }
 
   claim if result is some(decision) {
@@ -150,17 +210,13 @@ fn express_mount(state: Library, policy: Policy, lane: ExpressLane) -> Decision?
       and unloads_fairly(state, policy, lane, decision)
   }
 
-  claim if result is none and needs_express_mount(state, policy, lane) {
-    has_no_drive_for_express(state, policy, lane)
-  }
+  claim if result is none { has_no_drive_for_express(state, policy, lane) }
 
-  room = Room.new(state, policy, lane)
-  oldest = try state.requests.queue.first_where(
-    request => lane.has(request.ticket)
-      and room.fits(request.file)
-      and not state.drives.holds(request.file.tape)
+  mount_in(
+    state,
+    try drive_for_express(state, policy, lane),
+    state.requests.queue[position].file.tape,
   )
-  mount_in(state, try drive_for_express(state, policy, lane), oldest.file.tape)
 }
 
 // Takes a spare drive, or else one that's waiting for room, or else one whose turn is over. It's

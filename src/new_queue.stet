@@ -103,6 +103,7 @@ fn decide(state: Library, policy: Policy, lane: ExpressLane) -> Decision? {
 
   claim if result is some(decision) { unloads_fairly(state, policy, lane, decision) }
   claim if result is some(decision) { yields_to_express(state, policy, lane, decision) }
+  claim if result is some(decision) { keeps_express_order(state, policy, lane, decision) }
 
   // A read leaves the room that's held for the oldest overdue request, and the reserve if it has
   // to.

@@ -309,6 +309,33 @@ test "a batch gives way to an express request when its turn is over" {
   expect order(play(Sample { events }, turn: 40s, limit: 1)) == "A a1 B b1 A a2"
 }
 
+test "a later express request gives way to an earlier one when its tape's turn is over" {
+  events: List<Str> = ["0:00 request ann a1", "0:01 request bo b1", "0:01 request cy a2"]
+
+  // The second read would start 40 seconds after the tape was loaded.
+  expect order(play(Sample { events }, turn: 41s, limit: 1)) == "A a1 a2 B b1"
+  expect order(play(Sample { events }, turn: 40s, limit: 1)) == "A a1 B b1 A a2"
+}
+
+test "a later express request needn't give way to one whose file has no room" {
+  events: List<Str> = ["0:00 request ann a1", "0:01 request bo big", "0:01 request cy a2"]
+
+  expect order(play(Sample { disk: "40G", events }, turn: 0s, limit: 1)) == "A a1 D big A a2"
+  expect order(play(Sample { disk: "39G", events }, turn: 0s, limit: 1)) == "A a1 a2 D big"
+}
+
+// Bo's b_big has no room, and is overdue by 0:04. Cy's and Di's files each fit beside the held
+// room.
+test "a tape that an overdue request needs is still read for later express requests" {
+  later: List<Str> = ["0:02 request bo b_big", "0:04 request cy c1", "0:04 request di b3"]
+  sample = beside_a_busy_drive("60G", later)
+
+  expect play(sample, overdue: 121s, turn: 0s, limit: 1, reserve: "1").decisions[5]
+    == "0:04:00 drive 2 mounts C in place of B"
+  expect play(sample, overdue: 120s, turn: 0s, limit: 1, reserve: "1").decisions[5]
+    == "0:04:00 drive 2 reads b3"
+}
+
 test "an express request doesn't take the tape of an overdue one" {
   events: List<Str> = ["0:00 request ann a1", "0:00 request ann a2", "0:02 request bo b1"]
 
