@@ -67,6 +67,7 @@ None.
 - The requests for an unloaded tape keep their places and their ages, and it's mounted again like any other.
 - Names are compared byte for byte, so `Ann` and `ann` are two researchers, and neither cancels for the other.
 - Time may grow with the square of the backlog. The times that README.md gives are acceptable.
+  With 1,000 drives, 10,000 requests at once have to take 10 seconds at most.
 - A history is refused if files overlap on a tape, a file is empty, or a requested one is larger than
   the disk. Sizes go up to 1000P and times to a million hours, so that the C code can't overflow.
 - Lines end in LF or CR LF. Any other line break in the middle of a line is refused, even in a comment.

@@ -171,5 +171,5 @@ A million requests take 4 to 30 seconds and 250 to 350 MB, as long as the backlo
 decision scans the backlog, so time grows with its square: 30,000 requests that arrive at once take
 1 to 3 seconds, and 100,000 take nearly a minute. With `--express`, the times are about the same.
 A reserve can double them, and more if the backlog is mostly express and the disk is full: 30,000 express
-requests at once took 17 seconds. Many drives are slower too: with 64 and a full disk, 30,000 ordinary
-requests at once took 28 seconds, and 100,000 took nearly three minutes.
+requests at once took 17 seconds. Many drives add little: 30,000 requests at once take under 3 seconds
+with 64 drives, and 10,000 take 1 to 3 seconds with 1,000.

@@ -119,6 +119,19 @@ test "the new queue keeps every rule with a reserve" {
   audit_with_reserve(sample, policy, pick(edit rng, [1, 2, 4, 8, 16]))
 }
 
+test "the new queue keeps every rule with a drive for every tape, or nearly" {
+  var rng = random.new(each(0..200))
+  var sample = random_history(edit rng)
+  sample.site.drive_count = 5 + rng.below(4)
+  policy = Policy {
+    overdue_after: pick(edit rng, [0, 300, 1800, 14_400]),
+    turn: pick(edit rng, [0, 120, 1800]),
+    reserve: pick(edit rng, [0, sample.site.disk_size / 10]),
+  }
+
+  audit_with_reserve(sample, policy, pick(edit rng, [1, 4, 16]))
+}
+
 // Here `stet test --for` tries new histories, and a deadline can fall between the other events.
 test "the new queue keeps every rule under any policy" (seed: u32, overdue_after: u16, turn: u16) {
   var rng = random.new(seed)

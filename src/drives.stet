@@ -24,7 +24,8 @@ spec fn Drive.has(self, tape: TapeId, at: Int) -> Bool {
     or (@last_stay is some(stay) and stay.tape == tape and stay.fetched_at <= at < stay.returned_at)
 }
 
-pub type Drives { pub readonly all: List<Drive> }
+// `holders` is indexed by TapeId, so that finding a tape's drive doesn't take a search.
+pub type Drives { pub readonly all: List<Drive>, holders: List<Size?> = [] }
   // **A tape is never in two drives,** even while it's being loaded or unloaded.
   claim every i in 0..@all.size {
     every j in 0..@all.size {
@@ -47,6 +48,17 @@ pub type Drives { pub readonly all: List<Drive> }
     }
   }
 
+  // `holders` has just the tapes that are in drives.
+  claim every index, drive in @all {
+    if drive.tape is some(tape) {
+      0 <= Int(tape) < @holders.size and @holders[Int(tape)] == index
+    }
+  }
+
+  claim every tape, holder in @holders {
+    if holder is some(index) { index < @all.size and @all[index].tape == TapeId(tape) }
+  }
+
   // Only a mount changes a drive's tape, or when it was loaded, so nothing else renews a turn.
   claim every method except [mount] {
     @all.size == old @all.size and every i, drive in old @all {
@@ -56,10 +68,18 @@ pub type Drives { pub readonly all: List<Drive> }
 
 pub fn Drives.new(count: Size) -> Drives { Drives { all: List.filled(count, Drive {}) } }
 
+// Finds the drive that has the tape.
+pub fn Drives.holder(self, tape: TapeId) -> Size? {
+  claim if result is some(index) { index < @all.size }
+  claim every index, drive in @all { (result == index) == (drive.tape == tape) }
+
+  try @holders.get(Int(tape))
+}
+
 pub fn Drives.holds(self, tape: TapeId) -> Bool {
   claim result == any drive in @all { drive.tape == tape }
 
-  @all.any(drive => drive.tape == tape)
+  @holder(tape) is not none
 }
 
 // The first time, no sooner than `from`, at which no drive is still unloading the tape.
@@ -123,6 +143,10 @@ pub fn Drives.mount(edit self, index: Size, tape: TapeId, now: Seconds) {
   fetched_at = @in_slot_from(tape, last_stay?.returned_at else now)
   loaded_at = fetched_at + Timing.load_time()
   @all[index] = Drive { tape, head: 0, fetched_at, loaded_at, idle_at: loaded_at, last_stay }
+
+  if drive.tape is some(unloaded) { @holders[Int(unloaded)] = none }
+  @holders.grow_to(Int(tape) + 1, none)
+  @holders[Int(tape)] = index
 }
 
 // Returns when the read will end.

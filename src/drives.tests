@@ -13,6 +13,7 @@ test "a drive loads, winds, reads and rewinds by the C module's times" {
   drives.mount(1, 8, 200)
   expect drives.all[1].idle_at == 200 + 25 + 60 + 90
   expect drives.holds(8) and not drives.holds(7)
+  expect drives.holder(8) == 1 and drives.holder(9) is none
 }
 
 test "a mount only waits if its tape isn't back by the time that the drive is empty" {

@@ -111,23 +111,30 @@ spec fn has_had_turn(state: Library, policy: Policy, drive: Drive) -> Bool {
 }
 
 // `owed` is the position of the oldest overdue request that needs a mount.
-fn choose_express(state: Library, policy: Policy, lane: ExpressLane, owed: Size?) -> Decision? {
+fn choose_express(
+  state: Library,
+  policy: Policy,
+  lane: ExpressLane,
+  room: Room,
+  owed: Size?,
+) -> Decision? {
+  proved require room.is_for(state, policy, lane)
   proved require owed
     == state.requests.queue.find_where(request => is_owed_mount(state, policy, request, state.now))
 
   if not lane.is_open { return none }  // This saves scanning the backlog.
-  next = if owed is none { express_position(state, policy, lane) } else { none }
-  if express_read(state, policy, lane, owed, next) is some(read) { return read }
-  express_mount(state, policy, lane, try next)
+  next = if owed is none { express_position(state, policy, lane, room) } else { none }
+  if express_read(state, policy, lane, room, owed, next) is some(read) { return read }
+  express_mount(state, policy, lane, room, try next)
 }
 
 // Finds the position in the queue of the oldest express request that has room and needs a mount.
-fn express_position(state: Library, policy: Policy, lane: ExpressLane) -> Size? {
+fn express_position(state: Library, policy: Policy, lane: ExpressLane, room: Room) -> Size? {
+  proved require room.is_for(state, policy, lane)
   claim result == state.requests.queue.find_where(
     request => awaits_express_mount(state, policy, lane, request)
   )
 
-  room = Room.new(state, policy, lane)
   state.requests.queue.find_where(
     request => lane.has(request.ticket)
       and room.fits(request.file)
@@ -141,9 +148,11 @@ fn express_read(
   state: Library,
   policy: Policy,
   lane: ExpressLane,
+  room: Room,
   owed: Size?,
   next: Size?,
 ) -> Decision? {
+  proved require room.is_for(state, policy, lane)
   proved require owed
     == state.requests.queue.find_where(request => is_owed_mount(state, policy, request, state.now))
   proved require owed is not none
@@ -163,23 +172,21 @@ fn express_read(
     every drive in state.drives.all { is_done_with_express(state, policy, lane, drive, position) }
   }
 
+  // If a mount is owed, no drive reads past its turn, so the search needn't go on beyond that
+  // request.
   queue = state.requests.queue
-  overdue = queue[..count_overdue(state, policy)]
-  room = Room.new(state, policy, lane)
-  for index, drive in state.drives.all {
-    if not drive.is_idle(state.now) { continue }
-    is_past_turn = not policy.is_in_turn(drive, state.now)
-    if is_past_turn and (owed is not none or can_read(drive, overdue, room)) { continue }
-    end = if is_past_turn and not is_needed(drive, overdue) { next } else { none }
-    express = queue[..end else queue.size].filter(
-      request => drive.tape == request.file.tape and lane.has(request.ticket)
-    )
-    if next_on_tape(drive, express, room) is some(file) {
-      return Decision { at: state.now, drive: index, action: :read(file) }
-    }
-  }
+  overdue = queue[..owed else count_overdue(state, policy)]
+  may_unload = idle_without(state, overdue, _ => true)
+  has_no_urgent = idle_without(state, overdue, request => room.fits(request.file))
+  reach: List<Size> = List.filled_by(state.drives.all.size, index => {
+    drive = state.drives.all[index]
+    if not drive.is_idle(state.now) { return 0 }
+    if policy.is_in_turn(drive, state.now) { return queue.size }
+    if owed is not none or not has_no_urgent[index] { return 0 }
+    if may_unload[index] and next is some(position) { position } else { queue.size }
+  })
 
-  none
+  next_read(state, reach, request => lane.has(request.ticket) and room.fits(request.file))
 }
 
 // If the drive is idle and its tape has had its turn, it has no express file left to read for a
@@ -196,7 +203,14 @@ spec fn is_done_with_express(
     or not has_express_ahead(state, policy, lane, drive, position)
 }
 
-fn express_mount(state: Library, policy: Policy, lane: ExpressLane, position: Size) -> Decision? {
+fn express_mount(
+  state: Library,
+  policy: Policy,
+  lane: ExpressLane,
+  room: Room,
+  position: Size,
+) -> Decision? {
+  proved require room.is_for(state, policy, lane)
   proved require state.requests.queue.get(position) is some(request)
     and awaits_express_mount(state, policy, lane, request)
   proved require every drive in state.drives.all {
@@ -212,16 +226,14 @@ fn express_mount(state: Library, policy: Policy, lane: ExpressLane, position: Si
 
   claim if result is none { has_no_drive_for_express(state, policy, lane) }
 
-  mount_in(
-    state,
-    try drive_for_express(state, policy, lane),
-    state.requests.queue[position].file.tape,
-  )
+  drive = try drive_for_express(state, policy, lane, room)
+  mount_in(state, drive, state.requests.queue[position].file.tape)
 }
 
 // Takes a spare drive, or else one that's waiting for room, or else one whose turn is over. It's
 // never one whose tape an overdue request needs.
-fn drive_for_express(state: Library, policy: Policy, lane: ExpressLane) -> Size? {
+fn drive_for_express(state: Library, policy: Policy, lane: ExpressLane, room: Room) -> Size? {
+  proved require room.is_for(state, policy, lane)
   claim if result is some(index) {
     state.drives.all.get(index) is some(drive)
       and drive.idle_at <= state.now
@@ -233,13 +245,12 @@ fn drive_for_express(state: Library, policy: Policy, lane: ExpressLane) -> Size?
   queue = state.requests.queue
   if spare_drive(state, queue) is some(spare) { return spare }
 
-  overdue = queue[..count_overdue(state, policy)]
-  room = Room.new(state, policy, lane)
-  waiting =
-    longest_idle(state, drive => not (is_needed(drive, overdue) or can_read(drive, queue, room)))
+  may_unload = idle_without(state, queue[..count_overdue(state, policy)], _ => true)
+  has_no_read = idle_without(state, queue, request => room.fits(request.file))
+  waiting = longest_idle(state, index => may_unload[index] and has_no_read[index])
   waiting else longest_idle(
     state,
-    drive => not (is_needed(drive, overdue) or policy.is_in_turn(drive, state.now)),
+    index => may_unload[index] and not policy.is_in_turn(state.drives.all[index], state.now),
   )
 }
 
@@ -268,8 +279,4 @@ spec fn has_no_drive_for_express(state: Library, policy: Policy, lane: ExpressLa
       or not (may_give_up_tape(state, policy, lane, drive, state.now)
         or has_had_turn(state, policy, drive))
   }
-}
-
-fn can_read(drive: Drive, requests: [Request], room: Room) -> Bool {
-  requests.any(request => drive.tape == request.file.tape and room.fits(request.file))
 }

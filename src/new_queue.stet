@@ -9,6 +9,7 @@ import ./library { Library }
 import ./requests { Request }
 import ./reserve
 import ./run { Decision, Run }
+import ./searches { idle_without, next_read }
 import ./units { ByteCount, Seconds }
 
 // A request is overdue once it has waited `overdue_after`. For `turn` after a tape is loaded, its
@@ -119,11 +120,12 @@ fn decide(state: Library, policy: Policy, lane: ExpressLane) -> Decision? {
 
   if not state.drives.all.any(drive => drive.is_idle(state.now)) { return none }
   overdue = overdue_position(state, policy)
-  if choose_express(state, policy, lane, overdue) is some(express) { return express }
-  if choose_read(state, policy, lane, overdue) is some(read) { return read }
+  room = Room.new(state, policy, lane)
+  if choose_express(state, policy, lane, room, overdue) is some(express) { return express }
+  if choose_read(state, policy, lane, room, overdue) is some(read) { return read }
   match overdue {
     some(position) => mount_for_overdue(state, position)
-    none => mount_for_batch(state, policy, lane)
+    none => mount_for_batch(state, policy, lane, room)
   }
 }
 
@@ -425,9 +427,7 @@ fn next_deadline(state: Library, policy: Policy) -> Seconds? {
 type Room { free: ByteCount, held_for: File?, reserve: ByteCount, exempt: Set<File> = Set() }
 
 fn Room.new(state: Library, policy: Policy, lane: ExpressLane) -> Room {
-  claim every file: File {
-    result.fits(file) == has_room(state, policy, lane, file, state.now)
-  }
+  claim result.is_for(state, policy, lane)
 
   held_for = match state.requests.queue.first() {
     some(oldest) if policy.deadline(oldest) <= state.now => oldest.file
@@ -449,7 +449,14 @@ fn Room.new(state: Library, policy: Policy, lane: ExpressLane) -> Room {
   room
 }
 
-fn Room.fits(self, file: File) -> Bool {
+spec fn Room.is_for(self, state: Library, policy: Policy, lane: ExpressLane) -> Bool {
+  every file: File {
+    @fits(file) == has_room(state, policy, lane, file, state.now)
+  }
+}
+
+// This is in the innermost loop of each search.
+inline fn Room.fits(self, file: File) -> Bool {
   file.size <= @outside_reserve(file) or (@needs_reserve(file) and @exempt.has(file))
 }
 
@@ -464,7 +471,14 @@ fn Room.needs_reserve(self, file: File) -> Bool {
 
 // During its turn, a tape is simply read in order. After that its overdue requests go first, and
 // none is read that came after an overdue request that needs a mount.
-fn choose_read(state: Library, policy: Policy, lane: ExpressLane, overdue: Size?) -> Decision? {
+fn choose_read(
+  state: Library,
+  policy: Policy,
+  lane: ExpressLane,
+  room: Room,
+  overdue: Size?,
+) -> Decision? {
+  proved require room.is_for(state, policy, lane)
   proved require overdue
     == state.requests.queue.find_where(request => is_owed_mount(state, policy, request, state.now))
   claim if result is none {
@@ -472,45 +486,17 @@ fn choose_read(state: Library, policy: Policy, lane: ExpressLane, overdue: Size?
   }
 
   queue = state.requests.queue
-  ahead_of_overdue = queue[..overdue else queue.size]
-  urgent_count = ahead_of_overdue.partition_point(request => policy.deadline(request) <= state.now)
-  urgent = ahead_of_overdue[..urgent_count]
-  room = Room.new(state, policy, lane)
-  for index, drive in state.drives.all {
-    // A drive is only passed over if it has nothing that it may read.
-    invariant every earlier in state.drives.all[..index] {
-      has_nothing_to_read(state, policy, lane, earlier, state.now)
-    }
+  ahead_count = overdue else queue.size
+  urgent_count = min(ahead_count, count_overdue(state, policy))
+  has_no_urgent = idle_without(state, queue[..urgent_count], request => room.fits(request.file))
+  reach: List<Size> = List.filled_by(state.drives.all.size, index => {
+    drive = state.drives.all[index]
+    if not drive.is_idle(state.now) { return 0 }
+    if policy.is_in_turn(drive, state.now) { return queue.size }
+    if has_no_urgent[index] { ahead_count } else { urgent_count }
+  })
 
-    if not drive.is_idle(state.now) { continue }
-    next = if policy.is_in_turn(drive, state.now) {
-      next_on_tape(drive, queue, room)
-    } else {
-      next_on_tape(drive, urgent, room) else next_on_tape(drive, ahead_of_overdue, room)
-    }
-
-    if next is some(file) {
-      return Decision { at: state.now, drive: index, action: :read(file) }
-    }
-  }
-
-  none
-}
-
-// The head sweeps forward over the files that fit, and then goes back to the first one.
-fn next_on_tape(drive: Drive, requests: [Request], room: Room) -> File? {
-  claim if result is some(file) {
-    drive.tape == file.tape and room.fits(file) and any request in requests { request.file == file }
-  }
-
-  claim if result is none {
-    every request in requests {
-      drive.tape != request.file.tape or not room.fits(request.file)
-    }
-  }
-
-  readable = requests.filter(request => drive.tape == request.file.tape and room.fits(request.file))
-  readable.min_by(request => (request.file.offset < drive.head, request.file.offset))?.file
+  next_read(state, reach, request => room.fits(request.file))
 }
 
 fn mount_for_overdue(state: Library, position: Size) -> Decision? {
@@ -521,7 +507,8 @@ fn mount_for_overdue(state: Library, position: Size) -> Decision? {
 
 // No drive has anything to read by now, so an idle one whose tape is needed is waiting for room.
 // If there's no other, it gives up that tape, unless an overdue request needs it.
-fn mount_for_batch(state: Library, policy: Policy, lane: ExpressLane) -> Decision? {
+fn mount_for_batch(state: Library, policy: Policy, lane: ExpressLane, room: Room) -> Decision? {
+  proved require room.is_for(state, policy, lane)
   proved require every request in state.requests.queue {
     not is_owed_mount(state, policy, request, state.now)
   }
@@ -544,7 +531,7 @@ fn mount_for_batch(state: Library, policy: Policy, lane: ExpressLane) -> Decisio
   queue = state.requests.queue
   overdue_count = count_overdue(state, policy)
   drive = spare_drive(state, queue) else try spare_drive(state, queue[..overdue_count])
-  tape = try best_batch(state, Room.new(state, policy, lane))
+  tape = try best_batch(state, room)
   mount_in(state, drive, tape)
 }
 
@@ -559,24 +546,25 @@ fn spare_drive(state: Library, requests: [Request]) -> Size? {
     every index in 0..state.drives.all.size { not is_spare(state, index, requests) }
   }
 
-  longest_idle(state, drive => not is_needed(drive, requests))
+  is_unneeded = idle_without(state, requests, _ => true)
+  longest_idle(state, index => is_unneeded[index])
 }
 
 // As in the old queue, a mount takes the drive that has been idle longest, which is an empty one if
 // there is any.
-fn longest_idle(state: Library, may_take: fn(Drive) -> Bool) -> Size? {
+fn longest_idle(state: Library, may_take: fn(Size) -> Bool) -> Size? {
   claim if result is some(index) {
-    state.drives.all.get(index) is some(drive) and drive.idle_at <= state.now and may_take(drive)
+    state.drives.all.get(index) is some(drive) and drive.idle_at <= state.now and may_take(index)
   }
 
   claim if result is none {
-    every drive in state.drives.all { drive.idle_at > state.now or not may_take(drive) }
+    every index, drive in state.drives.all { drive.idle_at > state.now or not may_take(index) }
   }
 
   all = state.drives.all
   var longest: Size? = none
   for index, drive in all {
-    if not drive.is_idle(state.now) or not may_take(drive) { continue }
+    if not drive.is_idle(state.now) or not may_take(index) { continue }
     if longest is some(best) and all[best].idle_at <= drive.idle_at { continue }
     longest = index
   }
@@ -587,10 +575,6 @@ fn longest_idle(state: Library, may_take: fn(Drive) -> Bool) -> Size? {
 spec fn is_spare(state: Library, index: Int, requests: [Request]) -> Bool {
   drive = state.drives.all.get(index) else return false
   drive.idle_at <= state.now and every request in requests { drive.tape != request.file.tape }
-}
-
-fn is_needed(drive: Drive, requests: [Request]) -> Bool {
-  requests.any(request => drive.tape == request.file.tape)
 }
 
 // What one tape could deliver into the room that the disk has now.

@@ -33,6 +33,14 @@ static void on_canceled(void *run, tl_time at, tl_id ticket) {
   record_outcome(run, at, ticket, Ending_canceled);
 }
 
+static int64_t tape_count(EventList events) {
+  int64_t count = 0;
+  for (size_t i = 0; i < events.size; i++) {
+    if (events.data[i].file.tape >= count) count = events.data[i].file.tape + 1;
+  }
+  return count;
+}
+
 static int64_t file_count(EventList events) {
   int64_t count = 0;
   for (size_t i = 0; i < events.size; i++) {
@@ -45,6 +53,7 @@ static Run old_queue_replay(History history) {
   Run run = {0};
   struct tl_config config = {
     .ndrives = history.site.drive_count,
+    .ntapes = tape_count(history.events),
     .nfiles = file_count(history.events),
     .disk_size = history.site.disk_size,
     .keep = history.site.keep,

@@ -34,6 +34,7 @@ struct tl_library {
     struct tl_hooks hooks;
     tl_time now;
     struct drive *drives, *drives_end;
+    struct drive **holders;  /* by tape id, or NULL if it's in no drive */
     struct request *pending, **pending_end;  /* oldest first */
     struct slot *slots;  /* by file id */
     struct slot *expiring, **expiring_end;  /* soonest first */
@@ -76,6 +77,7 @@ static void start_mount(struct tl_library *lib, struct drive *d, tl_id tape)
 
     if (d->tape != NONE) {
         fetch_at += tl_unload_time(d->head);
+        lib->holders[d->tape] = NULL;
         d->unloaded = d->tape;
         d->returned_at = fetch_at;
     }
@@ -84,6 +86,7 @@ static void start_mount(struct tl_library *lib, struct drive *d, tl_id tape)
         if (other->unloaded == tape && other->returned_at > fetch_at)
             fetch_at = other->returned_at;
     d->idle_at = fetch_at + tl_load_time();
+    lib->holders[tape] = d;
     d->tape = tape;
     d->head = 0;
     lib->hooks.mount(lib->hooks.arg, lib->now, d - lib->drives, tape, d->unloaded);
@@ -127,16 +130,6 @@ static void expire_files(struct tl_library *lib)
 
 /* ---- The recall queue ---- */
 
-static struct drive *drive_holding(struct tl_library *lib, tl_id tape)
-{
-    struct drive *d;
-
-    for (d = lib->drives; d < lib->drives_end; d++)
-        if (d->tape == tape)
-            return d;
-    return NULL;
-}
-
 /* An empty drive has been idle from the start, so those come first. */
 static struct drive *longest_idle(struct tl_library *lib)
 {
@@ -156,7 +149,7 @@ static void dispatch(struct tl_library *lib)
     struct request *r;
 
     for (r = lib->pending; r != NULL && spare != NULL; r = r->next) {
-        d = drive_holding(lib, r->file.tape);
+        d = lib->holders[r->file.tape];
         if (d != NULL && d->idle_at > lib->now)
             continue;
         if (r->file.size > lib->disk_free)
@@ -213,6 +206,7 @@ struct tl_library *tl_open(const struct tl_config *config, const struct tl_hooks
     lib->drives_end = lib->drives + config->ndrives;
     for (d = lib->drives; d < lib->drives_end; d++)
         d->tape = d->unloaded = d->reading = NONE;
+    lib->holders = xcalloc(config->ntapes, sizeof *lib->holders);
     lib->pending_end = &lib->pending;
     lib->slots = xcalloc(config->nfiles, sizeof *lib->slots);
     lib->expiring_end = &lib->expiring;
@@ -229,6 +223,7 @@ void tl_close(struct tl_library *lib)
         free(r);
     }
     free(lib->slots);
+    free(lib->holders);
     free(lib->drives);
     free(lib);
 }
@@ -239,6 +234,7 @@ void tl_request(struct tl_library *lib, tl_time at, tl_id ticket, tl_id user,
     struct request *r;
 
     assert(file->id >= 0 && file->id < lib->config.nfiles);
+    assert(file->tape >= 0 && file->tape < lib->config.ntapes);
     assert(file->size > 0 && file->size <= lib->config.disk_size);
     run_until(lib, at);
     if (lib->slots[file->id].staged) {

@@ -16,12 +16,12 @@ typedef int64_t tl_id;
 
 struct tl_file {
     tl_id id;  /* from 0 to nfiles - 1 */
-    tl_id tape;  /* 0 or more */
+    tl_id tape;  /* from 0 to ntapes - 1 */
     tl_bytes offset, size;
 };
 
 struct tl_config {
-    int64_t ndrives, nfiles;
+    int64_t ndrives, ntapes, nfiles;
     tl_bytes disk_size;
     tl_time keep;  /* how long a file stays on disk after its read */
 };
