@@ -40,9 +40,9 @@ Dalia's single file paid for the others' batches. To favor long waits, at the co
     tmp/main --overdue 5m --turn 5m examples/morning.txt
 
 `--overdue` (4h by default) is how long a request waits before it's overdue. `--turn` (30m) is how long
-a newly loaded tape may go on starting reads while an overdue or express request needs its drive. `-`
-reads standard input. The exit code is 1 for a mistake in the history, 2 for a bad option or an unreadable
-file, and 3 if the report couldn't be written.
+a newly loaded tape may go on starting reads for later requests while an overdue or express request needs its
+drive. `-` reads standard input. The exit code is 1 for a mistake in the history, 2 for a bad option, a reserve
+that's too large or an unreadable file, and 3 if the report couldn't be written.
 
 ## An express lane
 With `--express N`, a request is express if its researcher made at most N requests in the hour that ends
@@ -83,7 +83,8 @@ it needs is held for it. For an ordinary file that's its size and the reserve, s
 even though the whole reserve is free. Otherwise a trickle of them could keep a large file out for ever.
 
 A file that's larger than the disk less the reserve could never leave SIZE free. So if any request that isn't
-express wants one, the run is refused with exit code 2. The message names the largest, and what would fit:
+express wants one, the run is refused with exit code 2. The message names the largest such file, and the largest
+reserve that would be accepted:
 
     $ tmp/main --express 1 --reserve 70G examples/full_disk.txt
     which-tape: --reserve leaves no room for a1, so it can be at most 60000000000 bytes
@@ -120,8 +121,8 @@ The disk:
 - A read starts only when its file has room on disk. The file holds that room until `keep` after the end
   of its read, and no longer.
 - Reading an ordinary file, which is one that no express request is waiting for, leaves the reserve free.
-- A reserve is only accepted if every request that isn't express has a file that could leave it free, and any
-  such reserve passes that check. The one that a refusal suggests is the largest of them.
+- The check on `--reserve` passes just when every request that isn't express has a file that could leave it
+  free. When it fails, it finds the largest reserve that would pass.
 - Once the oldest queued request is overdue, no read of another file leaves less free than that request needs
   to start. That's its file's size, and the reserve too if it's an ordinary file.
 
@@ -149,13 +150,13 @@ The comparison is proved too: it finds a difference just when one queue made a d
 didn't make in any drive, and it's the earliest of those. The decision's number in the report is only tested.
 
 ## What's only tested
-- That runs finish, and that a request is served in the very second that its file is ready.
+- That runs finish, how long they take, and that a request is served in the very second that its file is ready.
 - Which batch, which drive and which file the new queue chooses, of those that the rules allow, and the
   order of overdue requests that were made in the same second. That includes reading express files first,
   and giving an express mount to the oldest express request.
 - All of the C code, so every rule for the old queue, and that both queues face the same library. The C
   code also checks on every run that no request is left over.
-- Which file a refused reserve's message names.
+- The message for a reserve that's refused, including which file it names.
 - That a batch is sized to the room outside the reserve, and that the old queue's figures are the same
   whatever the reserve is.
 - That runs with the same decisions have the same waits and the same count of tape changes.

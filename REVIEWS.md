@@ -1,4 +1,6 @@
 # Reviews
+The owner has since settled all five of the questions below, and NOTES.md has the rules. Each review describes the
+program as it was at that commit.
 
 ## 2027-01-09, at 1419f45 (a second look at the same code)
 **I found no bug.** The four questions of 2027-01-08 are still open. I add a fifth, and more on the fourth.
