@@ -1,9 +1,9 @@
 // Searches of the backlog for the drives' work. Each goes through it once, however many drives
 // there are.
-import ./library { Library }
-import ./requests { Request }
-import ./run { Decision }
-import ./units { ByteCount }
+import ../library { Library }
+import ../requests { Request }
+import ../run { Decision }
+import ../units { ByteCount }
 
 // For each drive, whether it's idle and none of these requests that's `wanted` is for its tape.
 pub fn idle_without(
