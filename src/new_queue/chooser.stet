@@ -29,38 +29,13 @@ fn decide(state: Library, policy: Policy, lane: ExpressLane) -> Decision? {
   }
 
   if not state.drives.all.any(drive => drive.is_idle(state.now)) { return none }
-  overdue = overdue_position(state, policy)
-  room = Room.new(state, policy, lane)
-  if choose_express(state, policy, lane, room, overdue) is some(express) { return express }
-  if choose_read(state, policy, lane, room, overdue) is some(read) { return read }
-  match overdue {
-    some(position) => mount_for_overdue(state, position)
-    none => mount_for_batch(state, policy, lane, room)
+  chooser = Chooser(state, policy, lane)
+  if chooser.choose_express() is some(express) { return express }
+  if chooser.choose_read() is some(read) { return read }
+  match chooser.owed_mount {
+    some(position) => chooser.mount_for_overdue(position)
+    none => chooser.mount_for_batch()
   }
-}
-
-// Finds the position in the queue of the oldest request that needs a mount.
-fn oldest_shelved(state: Library) -> Size? {
-  state.requests.queue.find_where(request => not state.drives.holds(request.file.tape))
-}
-
-fn overdue_position(state: Library, policy: Policy) -> Size? {
-  claim result
-    == state.requests.queue.find_where(request => is_owed_mount(state, policy, request, state.now))
-
-  position = try oldest_shelved(state)
-  if policy.deadline(state.requests.queue[position]) <= state.now { position } else { none }
-}
-
-// The overdue requests are the first in the queue.
-fn count_overdue(state: Library, policy: Policy) -> Size {
-  claim result <= state.requests.queue.size
-  claim every position, request in state.requests.queue {
-    is_overdue(policy, request, state.now) == (position < result)
-  }
-
-  cutoff = state.now - policy.overdue_after
-  state.requests.queue.partition_point(request => request.asked_at <= cutoff)
 }
 
 // A request that becomes overdue may take a drive that's waiting for room.
@@ -69,105 +44,139 @@ fn next_deadline(state: Library, policy: Policy) -> Seconds? {
   if deadline > state.now { deadline } else { none }
 }
 
+// What one decision goes by. `owed_mount` is the position in the queue of the oldest overdue
+// request that needs a mount.
+type Chooser {
+  state: read Library,
+  policy: Policy,
+  lane: read ExpressLane,
+  room: Room,
+  owed_mount: Size?,
+}
+  claim @room.is_for(@state, @policy, @lane)
+  claim @owed_mount == @state.requests.queue.find_where(
+    request => is_owed_mount(@state, @policy, request, @state.now)
+  )
+
+fn Chooser.new(state: Library, policy: Policy, lane: ExpressLane) -> Chooser {
+  owed_mount = find_owed_mount(state, policy)
+  Chooser { state, policy, lane, room: Room(state, policy, lane), owed_mount }
+}
+
+fn find_owed_mount(state: Library, policy: Policy) -> Size? {
+  position = try oldest_shelved(state)
+  if policy.deadline(state.requests.queue[position]) <= state.now { position } else { none }
+}
+
+// Finds the position in the queue of the oldest request that needs a mount.
+fn oldest_shelved(state: Library) -> Size? {
+  state.requests.queue.find_where(request => not state.drives.holds(request.file.tape))
+}
+
 // During its turn, a tape is simply read in order. After that its overdue requests go first, and
 // none is read that came after an overdue request that needs a mount.
-fn choose_read(
-  state: Library,
-  policy: Policy,
-  lane: ExpressLane,
-  room: Room,
-  overdue: Size?,
-) -> Decision? {
-  proved require room.is_for(state, policy, lane)
-  proved require overdue
-    == state.requests.queue.find_where(request => is_owed_mount(state, policy, request, state.now))
+fn Chooser.choose_read(self) -> Decision? {
   claim if result is none {
-    every drive in state.drives.all { has_nothing_to_read(state, policy, lane, drive, state.now) }
+    every drive in @state.drives.all {
+      has_nothing_to_read(@state, @policy, @lane, drive, @state.now)
+    }
   }
 
-  queue = state.requests.queue
-  ahead_count = overdue else queue.size
-  urgent_count = min(ahead_count, count_overdue(state, policy))
-  has_no_urgent = idle_without(state, queue[..urgent_count], request => room.fits(request.file))
-  reach: List<Size> = List.filled_by(state.drives.all.size, index => {
-    drive = state.drives.all[index]
-    if not drive.is_idle(state.now) { return 0 }
-    if policy.is_in_turn(drive, state.now) { return queue.size }
+  queue = @state.requests.queue
+  ahead_count = @owed_mount else queue.size
+  urgent_count = min(ahead_count, @count_overdue())
+  has_no_urgent = idle_without(@state, queue[..urgent_count], request => @room.fits(request.file))
+  reach: List<Size> = List.filled_by(@state.drives.all.size, index => {
+    drive = @state.drives.all[index]
+    if not drive.is_idle(@state.now) { return 0 }
+    if @policy.is_in_turn(drive, @state.now) { return queue.size }
     if has_no_urgent[index] { ahead_count } else { urgent_count }
   })
 
-  next_read(state, reach, request => room.fits(request.file))
+  next_read(@state, reach, request => @room.fits(request.file))
 }
 
-fn mount_for_overdue(state: Library, position: Size) -> Decision? {
-  queue = state.requests.queue
-  drive = spare_drive(state, queue) else try spare_drive(state, queue[..position])
-  mount_in(state, drive, queue[position].file.tape)
+fn Chooser.mount_for_overdue(self, position: Size) -> Decision? {
+  queue = @state.requests.queue
+  drive = @spare_drive(queue) else try @spare_drive(queue[..position])
+  @mount_in(drive, queue[position].file.tape)
 }
 
 // No drive has anything to read by now, so an idle one whose tape is needed is waiting for room.
 // If there's no other, it gives up that tape, unless an overdue request needs it.
-fn mount_for_batch(state: Library, policy: Policy, lane: ExpressLane, room: Room) -> Decision? {
-  proved require room.is_for(state, policy, lane)
-  proved require every request in state.requests.queue {
-    not is_owed_mount(state, policy, request, state.now)
+fn Chooser.mount_for_batch(self) -> Decision? {
+  proved require every request in @state.requests.queue {
+    not is_owed_mount(@state, @policy, request, @state.now)
   }
 
-  proved require every drive in state.drives.all {
-    has_nothing_to_read(state, policy, lane, drive, state.now)
+  proved require every drive in @state.drives.all {
+    has_nothing_to_read(@state, @policy, @lane, drive, @state.now)
   }
 
   claim if result is some(decision) {
     decision.action is :mount(tape, _)
-      and state.allows(decision)
-      and (is_spare(state, decision.drive, state.requests.queue)
-        or gives_way_to_batch(state, policy, lane, state.drives.all[decision.drive], tape))
+      and @state.allows(decision)
+      and (is_spare(@state, decision.drive, @state.requests.queue)
+        or gives_way_to_batch(@state, @policy, @lane, @state.drives.all[decision.drive], tape))
   }
 
   claim if result is none {
-    every drive in state.drives.all { has_nothing_to_mount(state, policy, lane, drive, state.now) }
+    every drive in @state.drives.all {
+      has_nothing_to_mount(@state, @policy, @lane, drive, @state.now)
+    }
   }
 
-  queue = state.requests.queue
-  overdue_count = count_overdue(state, policy)
-  drive = spare_drive(state, queue) else try spare_drive(state, queue[..overdue_count])
-  tape = try best_batch(state, room)
-  mount_in(state, drive, tape)
+  queue = @state.requests.queue
+  overdue_count = @count_overdue()
+  drive = @spare_drive(queue) else try @spare_drive(queue[..overdue_count])
+  tape = try best_batch(@state, @room)
+  @mount_in(drive, tape)
 }
 
-fn mount_in(state: Library, drive: Size, tape: TapeId) -> Decision {
-  Decision { at: state.now, drive, action: :mount(tape, state.drives.all[drive].tape) }
+fn Chooser.mount_in(self, drive: Size, tape: TapeId) -> Decision {
+  Decision { at: @state.now, drive, action: :mount(tape, @state.drives.all[drive].tape) }
 }
 
 // Finds an idle drive whose tape none of these requests need.
-fn spare_drive(state: Library, requests: [Request]) -> Size? {
-  claim if result is some(index) { is_spare(state, index, requests) }
+fn Chooser.spare_drive(self, requests: [Request]) -> Size? {
+  claim if result is some(index) { is_spare(@state, index, requests) }
   claim if result is none {
-    every index in 0..state.drives.all.size { not is_spare(state, index, requests) }
+    every index in 0..@state.drives.all.size { not is_spare(@state, index, requests) }
   }
 
-  is_unneeded = idle_without(state, requests, _ => true)
-  longest_idle(state, index => is_unneeded[index])
+  is_unneeded = idle_without(@state, requests, _ => true)
+  @longest_idle(index => is_unneeded[index])
 }
 
 // As in the old queue, a mount takes the drive that has been idle longest, which is an empty one if
 // there is any.
-fn longest_idle(state: Library, may_take: fn(Size) -> Bool) -> Size? {
+fn Chooser.longest_idle(self, may_take: fn(Size) -> Bool) -> Size? {
   claim if result is some(index) {
-    state.drives.all.get(index) is some(drive) and drive.idle_at <= state.now and may_take(index)
+    @state.drives.all.get(index) is some(drive) and drive.idle_at <= @state.now and may_take(index)
   }
 
   claim if result is none {
-    every index, drive in state.drives.all { drive.idle_at > state.now or not may_take(index) }
+    every index, drive in @state.drives.all { drive.idle_at > @state.now or not may_take(index) }
   }
 
-  all = state.drives.all
+  all = @state.drives.all
   var longest: Size? = none
   for index, drive in all {
-    if not drive.is_idle(state.now) or not may_take(index) { continue }
+    if not drive.is_idle(@state.now) or not may_take(index) { continue }
     if longest is some(best) and all[best].idle_at <= drive.idle_at { continue }
     longest = index
   }
 
   longest
+}
+
+// The overdue requests are the first in the queue.
+fn Chooser.count_overdue(self) -> Size {
+  claim result <= @state.requests.queue.size
+  claim every position, request in @state.requests.queue {
+    is_overdue(@policy, request, @state.now) == (position < result)
+  }
+
+  cutoff = @state.now - @policy.overdue_after
+  @state.requests.queue.partition_point(request => request.asked_at <= cutoff)
 }

@@ -1,132 +1,104 @@
 // The choices that favor express requests. The new queue tries these before its usual ones.
 part of new_queue
 
-// `owed` is the position of the oldest overdue request that needs a mount.
-fn choose_express(
-  state: Library,
-  policy: Policy,
-  lane: ExpressLane,
-  room: Room,
-  owed: Size?,
-) -> Decision? {
-  proved require room.is_for(state, policy, lane)
-  proved require owed
-    == state.requests.queue.find_where(request => is_owed_mount(state, policy, request, state.now))
-
-  if not lane.is_open { return none }  // This saves scanning the backlog.
-  next = if owed is none { express_position(state, policy, lane, room) } else { none }
-  if express_read(state, policy, lane, room, owed, next) is some(read) { return read }
-  express_mount(state, policy, lane, room, try next)
+fn Chooser.choose_express(self) -> Decision? {
+  if not @lane.is_open { return none }  // This saves scanning the backlog.
+  next = if @owed_mount is none { @express_position() } else { none }
+  if @express_read(next) is some(read) { return read }
+  @express_mount(try next)
 }
 
 // Finds the position in the queue of the oldest express request that has room and needs a mount.
-fn express_position(state: Library, policy: Policy, lane: ExpressLane, room: Room) -> Size? {
-  proved require room.is_for(state, policy, lane)
-  claim result == state.requests.queue.find_where(
-    request => awaits_express_mount(state, policy, lane, request)
+fn Chooser.express_position(self) -> Size? {
+  claim result == @state.requests.queue.find_where(
+    request => awaits_express_mount(@state, @policy, @lane, request)
   )
 
-  state.requests.queue.find_where(
-    request => lane.has(request.ticket)
-      and room.fits(request.file)
-      and not state.drives.holds(request.file.tape)
+  @state.requests.queue.find_where(
+    request => @lane.has(request.ticket)
+      and @room.fits(request.file)
+      and not @state.drives.holds(request.file.tape)
   )
 }
 
 // After a tape's turn, overdue requests come first. So does the express request at `next`, which
 // needs a mount, unless an overdue request keeps the tape in its drive anyway.
-fn express_read(
-  state: Library,
-  policy: Policy,
-  lane: ExpressLane,
-  room: Room,
-  owed: Size?,
-  next: Size?,
-) -> Decision? {
-  proved require room.is_for(state, policy, lane)
-  proved require owed
-    == state.requests.queue.find_where(request => is_owed_mount(state, policy, request, state.now))
-  proved require owed is not none
-    or next == state.requests.queue.find_where(
-      request => awaits_express_mount(state, policy, lane, request)
+fn Chooser.express_read(self, next: Size?) -> Decision? {
+  proved require @owed_mount is not none
+    or next == @state.requests.queue.find_where(
+      request => awaits_express_mount(@state, @policy, @lane, request)
     )
   claim if result is some(decision) {
-    state.allows(decision)
+    @state.allows(decision)
       and decision.action is :read(file)
-      and has_room(state, policy, lane, file, state.now)
-      and has_express_file(state, policy, lane, file.tape)
-      and (owed is none or state.now < state.drives.all[decision.drive].loaded_at + policy.turn)
-      and keeps_express_order(state, policy, lane, decision)
+      and has_room(@state, @policy, @lane, file, @state.now)
+      and has_express_file(@state, @policy, @lane, file.tape)
+      and (@owed_mount is none
+        or @state.now < @state.drives.all[decision.drive].loaded_at + @policy.turn)
+      and keeps_express_order(@state, @policy, @lane, decision)
   }
 
-  claim if result is none and owed is none and next is some(position) {
-    every drive in state.drives.all { is_done_with_express(state, policy, lane, drive, position) }
+  claim if result is none and @owed_mount is none and next is some(position) {
+    every drive in @state.drives.all {
+      is_done_with_express(@state, @policy, @lane, drive, position)
+    }
   }
 
   // If a mount is owed, no drive reads past its turn, so the search needn't go on beyond that
   // request.
-  queue = state.requests.queue
-  overdue = queue[..owed else count_overdue(state, policy)]
-  may_unload = idle_without(state, overdue, _ => true)
-  has_no_urgent = idle_without(state, overdue, request => room.fits(request.file))
-  reach: List<Size> = List.filled_by(state.drives.all.size, index => {
-    drive = state.drives.all[index]
-    if not drive.is_idle(state.now) { return 0 }
-    if policy.is_in_turn(drive, state.now) { return queue.size }
-    if owed is not none or not has_no_urgent[index] { return 0 }
+  queue = @state.requests.queue
+  overdue = queue[..@owed_mount else @count_overdue()]
+  may_unload = idle_without(@state, overdue, _ => true)
+  has_no_urgent = idle_without(@state, overdue, request => @room.fits(request.file))
+  reach: List<Size> = List.filled_by(@state.drives.all.size, index => {
+    drive = @state.drives.all[index]
+    if not drive.is_idle(@state.now) { return 0 }
+    if @policy.is_in_turn(drive, @state.now) { return queue.size }
+    if @owed_mount is not none or not has_no_urgent[index] { return 0 }
     if may_unload[index] and next is some(position) { position } else { queue.size }
   })
 
-  next_read(state, reach, request => lane.has(request.ticket) and room.fits(request.file))
+  next_read(@state, reach, request => @lane.has(request.ticket) and @room.fits(request.file))
 }
 
-fn express_mount(
-  state: Library,
-  policy: Policy,
-  lane: ExpressLane,
-  room: Room,
-  position: Size,
-) -> Decision? {
-  proved require room.is_for(state, policy, lane)
-  proved require state.requests.queue.get(position) is some(request)
-    and awaits_express_mount(state, policy, lane, request)
-  proved require every drive in state.drives.all {
-    is_done_with_express(state, policy, lane, drive, position)
+fn Chooser.express_mount(self, position: Size) -> Decision? {
+  proved require @state.requests.queue.get(position) is some(request)
+    and awaits_express_mount(@state, @policy, @lane, request)
+  proved require every drive in @state.drives.all {
+    is_done_with_express(@state, @policy, @lane, drive, position)
   }
 
   claim if result is some(decision) {
-    state.allows(decision)
+    @state.allows(decision)
       and decision.action is :mount(tape, _)
-      and has_express_file(state, policy, lane, tape)
-      and unloads_fairly(state, policy, lane, decision)
+      and has_express_file(@state, @policy, @lane, tape)
+      and unloads_fairly(@state, @policy, @lane, decision)
   }
 
-  claim if result is none { has_no_drive_for_express(state, policy, lane) }
+  claim if result is none { has_no_drive_for_express(@state, @policy, @lane) }
 
-  drive = try drive_for_express(state, policy, lane, room)
-  mount_in(state, drive, state.requests.queue[position].file.tape)
+  drive = try @drive_for_express()
+  @mount_in(drive, @state.requests.queue[position].file.tape)
 }
 
 // Takes a spare drive, or else one that's waiting for room, or else one whose turn is over. It's
 // never one whose tape an overdue request needs.
-fn drive_for_express(state: Library, policy: Policy, lane: ExpressLane, room: Room) -> Size? {
-  proved require room.is_for(state, policy, lane)
+fn Chooser.drive_for_express(self) -> Size? {
   claim if result is some(index) {
-    state.drives.all.get(index) is some(drive)
-      and drive.idle_at <= state.now
-      and is_of_first_kind(state, policy, lane, drive)
+    @state.drives.all.get(index) is some(drive)
+      and drive.idle_at <= @state.now
+      and is_of_first_kind(@state, @policy, @lane, drive)
   }
 
-  claim if result is none { has_no_drive_for_express(state, policy, lane) }
+  claim if result is none { has_no_drive_for_express(@state, @policy, @lane) }
 
-  queue = state.requests.queue
-  if spare_drive(state, queue) is some(spare) { return spare }
+  queue = @state.requests.queue
+  if @spare_drive(queue) is some(spare) { return spare }
 
-  may_unload = idle_without(state, queue[..count_overdue(state, policy)], _ => true)
-  has_no_read = idle_without(state, queue, request => room.fits(request.file))
-  waiting = longest_idle(state, index => may_unload[index] and has_no_read[index])
-  waiting else longest_idle(
-    state,
-    index => may_unload[index] and not policy.is_in_turn(state.drives.all[index], state.now),
+  may_unload = idle_without(@state, queue[..@count_overdue()], _ => true)
+  has_no_read = idle_without(@state, queue, request => @room.fits(request.file))
+  waiting = @longest_idle(index => may_unload[index] and has_no_read[index])
+  waiting else @longest_idle(
+    index => may_unload[index] and not @policy.is_in_turn(@state.drives.all[index], @state.now)
   )
 }
