@@ -1,16 +1,16 @@
 // The new recall queue: which tape to mount, and in what order to read it. A choice only looks at
 // the Library and the ExpressLane, and keeps no state of its own.
-part new_queue/rules, new_queue/express_rules, new_queue/stalls
 part new_queue/chooser, new_queue/express_choices, new_queue/room, new_queue/batches
 
 import ./drives { Drive }
 import ./express { ExpressLane }
 import ./history { File, FileId, History, TapeId }
 import ./library { Library }
+import ./new_queue/rules { Situation }
+import ./new_queue/searches { idle_without, next_read }
 import ./requests { Request }
 import ./reserve
 import ./run { Decision, Run }
-import ./new_queue/searches { idle_without, next_read }
 import ./units { ByteCount, Seconds }
 
 // A request is overdue once it has waited `overdue_after`. For `turn` after a tape is loaded, its
@@ -24,59 +24,63 @@ pub fn replay(history: History, policy: Policy, lane: ExpressLane) -> Run {
 
   // **Overdue requests get the next available mount, oldest first,** all through the run.
   claim before Library.start(state, decision) {
-    every request in state.requests.queue {
-      if is_owed_mount(state, policy, request, state.now) {
-        is_fair_to(request, state, policy, decision)
-      }
-    }
+    Situation(state, policy, lane).is_fair_to_overdue(decision)
   }
 
   // A mount is no use if a later request can take the tape out again before it's read.
-  claim before Library.start(state, decision) { unloads_fairly(state, policy, lane, decision) }
+  claim before Library.start(state, decision) {
+    Situation(state, policy, lane).unloads_fairly(decision)
+  }
 
   // **An overdue request only loses its tape to an overdue request that's ahead of it.**
-  claim before Library.start(state, decision) { spares_overdue_tapes(state, policy, decision) }
+  claim before Library.start(state, decision) {
+    Situation(state, policy, lane).spares_overdue_tapes(decision)
+  }
 
   // **While an express file needs a mount, other tapes get no mount, and no more than their turn,**
   // unless an express or overdue request needs them.
-  claim before Library.start(state, decision) { yields_to_express(state, policy, lane, decision) }
+  claim before Library.start(state, decision) {
+    Situation(state, policy, lane).yields_to_express(decision)
+  }
 
   // **Nor do later express requests prolong a turn,** unless an overdue request needs the tape.
-  claim before Library.start(state, decision) { keeps_express_order(state, policy, lane, decision) }
+  claim before Library.start(state, decision) {
+    Situation(state, policy, lane).keeps_express_order(decision)
+  }
 
   // **Only an express file's read leaves less than the reserve free.**
   claim before Library.start(state, decision) {
     if decision.action is :read(file)
         and state.disk.size - state.disk.used - file.size < policy.reserve {
-      is_express_file(state, lane, file)
+      Situation(state, policy, lane).is_express_file(file)
     }
   }
 
   // **Once the oldest request is overdue, no other read leaves less free than it needs to start.**
   claim before Library.start(state, decision) {
+    situation = Situation(state, policy, lane)
     if decision.action is :read(file)
         and state.requests.queue.first() is some(oldest)
-        and is_overdue(policy, oldest, state.now)
+        and situation.is_overdue(oldest)
         and file != oldest.file {
-      state.disk.size - state.disk.used - file.size
-        >= room_to_start(state, policy, lane, oldest.file)
+      state.disk.size - state.disk.used - file.size >= situation.room_to_start(oldest.file)
     }
   }
 
   // No read takes room that's in use, held for the oldest request or reserved for others.
   claim before Library.start(state, decision) {
-    if decision.action is :read(file) { has_room(state, policy, lane, file, state.now) }
+    if decision.action is :read(file) { Situation(state, policy, lane).has_room(file) }
   }
 
   // The clock never passes a second in which a drive had work to do. That includes the second in
   // which a request becomes overdue.
   claim before Library.advance(state, to) {
-    every second in state.now..to { has_no_work(state, policy, lane, second) }
+    every second in state.now..to { Situation(state, policy, lane).at(second).has_no_work() }
   }
 
   // **A waiting tape doesn't block a drive,** unless an overdue request needs it.
   claim before Library.advance(state, to) {
-    every second in state.now..to { blocks_no_drive(state, policy, lane, second) }
+    every second in state.now..to { Situation(state, policy, lane).at(second).blocks_no_drive() }
   }
 
   // **The queue never stalls** with someone waiting, the disk empty and every drive idle.

@@ -6,32 +6,33 @@ type Batch { bytes: Int = 0, request_count: Int = 0 }
 
 // Finds the shelved tape that would serve the most requests. A tie goes to the longest wait. None
 // of their files may use the reserve, since an express or overdue mount would have come first.
-fn best_batch(state: Library, room: Room) -> TapeId? {
+fn Chooser.best_batch(self) -> TapeId? {
+  spec situation = @situation()
   claim if result is some(tape) {
-    is_shelved(state, tape) and has_file_that_fits(state, room, tape)
+    situation.is_shelved(tape) and situation.has_file_with_room(tape)
   }
 
   claim if result is none {
-    every request in state.requests.queue {
-      not is_shelved(state, request.file.tape) or not room.fits(request.file)
+    every request in situation.queue {
+      not situation.is_shelved(request.file.tape) or not situation.has_room(request.file)
     }
   }
 
   var batches = Map<TapeId, Batch>(), counted = Set<FileId>()
-  for position, request in state.requests.queue {
+  for position, request in @state.requests.queue {
     invariant every tape, _ in batches {
-      is_shelved(state, tape) and has_file_that_fits(state, room, tape)
+      situation.is_shelved(tape) and situation.has_file_with_room(tape)
     }
 
-    invariant not batches.is_empty() or every earlier in state.requests.queue[..position] {
-      not is_shelved(state, earlier.file.tape) or not room.fits(earlier.file)
+    invariant not batches.is_empty() or every earlier in situation.queue[..position] {
+      not situation.is_shelved(earlier.file.tape) or not situation.has_room(earlier.file)
     }
 
     file = request.file
-    if not room.fits(file) or state.drives.holds(file.tape) { continue }
+    if not @room.fits(file) or @state.drives.holds(file.tape) { continue }
     edit batch = batches.get_or_insert(file.tape, Batch {})
     if not counted.has(file.id) {
-      if file.size > room.outside_reserve(file) - batch.bytes { continue }
+      if file.size > @room.outside_reserve(file) - batch.bytes { continue }
       counted.add(file.id)
       batch.bytes += file.size
     }
@@ -40,8 +41,4 @@ fn best_batch(state: Library, room: Room) -> TapeId? {
   }
 
   batches.entry_list().min_by(entry => -entry.value.request_count)?.key
-}
-
-spec fn has_file_that_fits(state: Library, room: Room, tape: TapeId) -> Bool {
-  any request in state.requests.queue { request.file.tape == tape and room.fits(request.file) }
 }

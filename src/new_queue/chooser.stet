@@ -3,29 +3,26 @@ part of new_queue
 
 // Returns the next job to start, or none if the drives should wait.
 fn decide(state: Library, policy: Policy, lane: ExpressLane) -> Decision? {
+  spec situation = Situation(state, policy, lane)
   claim if result is some(decision) { state.allows(decision) }
 
   // **Overdue requests get the next available mount, oldest first.**
-  claim every request in state.requests.queue {
-    if is_owed_mount(state, policy, request, state.now) {
-      is_fair_to(request, state, policy, result)
-    }
-  }
+  claim situation.is_fair_to_overdue(result)
 
-  claim if result is some(decision) { unloads_fairly(state, policy, lane, decision) }
-  claim if result is some(decision) { yields_to_express(state, policy, lane, decision) }
-  claim if result is some(decision) { keeps_express_order(state, policy, lane, decision) }
+  claim if result is some(decision) { situation.unloads_fairly(decision) }
+  claim if result is some(decision) { situation.yields_to_express(decision) }
+  claim if result is some(decision) { situation.keeps_express_order(decision) }
 
   // A read leaves the room that's held for the oldest overdue request, and the reserve if it has
   // to.
-  claim if result?.action is some(:read(file)) { has_room(state, policy, lane, file, state.now) }
+  claim if result?.action is some(:read(file)) { situation.has_room(file) }
 
   // **A drive is only left idle if there's no work that it may do.**
-  claim if result is none { has_no_work(state, policy, lane, state.now) }
+  claim if result is none { situation.has_no_work() }
 
   // Whatever the rules above make it wait for, it never waits for something that won't happen.
-  claim if result is none and fits_empty_disk(state, policy, lane) { not state.is_stalled() } by {
-    stall_leaves_work(state, policy, lane)
+  claim if result is none and situation.fits_empty_disk() { not state.is_stalled() } by {
+    rules.stall_leaves_work(state, policy, lane)
   }
 
   if not state.drives.all.any(drive => drive.is_idle(state.now)) { return none }
@@ -53,15 +50,16 @@ type Chooser {
   room: Room,
   owed_mount: Size?,
 }
-  claim @room.is_for(@state, @policy, @lane)
-  claim @owed_mount == @state.requests.queue.find_where(
-    request => is_owed_mount(@state, @policy, request, @state.now)
-  )
+  claim @room.is_for(@situation())
+  claim @owed_mount
+    == @state.requests.queue.find_where(request => @situation().is_owed_mount(request))
 
 fn Chooser.new(state: Library, policy: Policy, lane: ExpressLane) -> Chooser {
   owed_mount = find_owed_mount(state, policy)
   Chooser { state, policy, lane, room: Room(state, policy, lane), owed_mount }
 }
+
+spec fn Chooser.situation(self) -> Situation { Situation(@state, @policy, @lane) }
 
 fn find_owed_mount(state: Library, policy: Policy) -> Size? {
   position = try oldest_shelved(state)
@@ -77,9 +75,7 @@ fn oldest_shelved(state: Library) -> Size? {
 // none is read that came after an overdue request that needs a mount.
 fn Chooser.choose_read(self) -> Decision? {
   claim if result is none {
-    every drive in @state.drives.all {
-      has_nothing_to_read(@state, @policy, @lane, drive, @state.now)
-    }
+    every drive in @state.drives.all { @situation().has_nothing_to_read(drive) }
   }
 
   queue = @state.requests.queue
@@ -105,31 +101,25 @@ fn Chooser.mount_for_overdue(self, position: Size) -> Decision? {
 // No drive has anything to read by now, so an idle one whose tape is needed is waiting for room.
 // If there's no other, it gives up that tape, unless an overdue request needs it.
 fn Chooser.mount_for_batch(self) -> Decision? {
-  proved require every request in @state.requests.queue {
-    not is_owed_mount(@state, @policy, request, @state.now)
-  }
+  proved require every request in @state.requests.queue { not @situation().is_owed_mount(request) }
 
-  proved require every drive in @state.drives.all {
-    has_nothing_to_read(@state, @policy, @lane, drive, @state.now)
-  }
+  proved require every drive in @state.drives.all { @situation().has_nothing_to_read(drive) }
 
   claim if result is some(decision) {
     decision.action is :mount(tape, _)
       and @state.allows(decision)
-      and (is_spare(@state, decision.drive, @state.requests.queue)
-        or gives_way_to_batch(@state, @policy, @lane, @state.drives.all[decision.drive], tape))
+      and (@situation().is_spare(decision.drive, @state.requests.queue)
+        or @situation().gives_way_to_batch(@state.drives.all[decision.drive], tape))
   }
 
   claim if result is none {
-    every drive in @state.drives.all {
-      has_nothing_to_mount(@state, @policy, @lane, drive, @state.now)
-    }
+    every drive in @state.drives.all { @situation().has_nothing_to_mount(drive) }
   }
 
   queue = @state.requests.queue
   overdue_count = @count_overdue()
   drive = @spare_drive(queue) else try @spare_drive(queue[..overdue_count])
-  tape = try best_batch(@state, @room)
+  tape = try @best_batch()
   @mount_in(drive, tape)
 }
 
@@ -139,9 +129,9 @@ fn Chooser.mount_in(self, drive: Size, tape: TapeId) -> Decision {
 
 // Finds an idle drive whose tape none of these requests need.
 fn Chooser.spare_drive(self, requests: [Request]) -> Size? {
-  claim if result is some(index) { is_spare(@state, index, requests) }
+  claim if result is some(index) { @situation().is_spare(index, requests) }
   claim if result is none {
-    every index in 0..@state.drives.all.size { not is_spare(@state, index, requests) }
+    every index in 0..@state.drives.all.size { not @situation().is_spare(index, requests) }
   }
 
   is_unneeded = idle_without(@state, requests, _ => true)
@@ -174,7 +164,7 @@ fn Chooser.longest_idle(self, may_take: fn(Size) -> Bool) -> Size? {
 fn Chooser.count_overdue(self) -> Size {
   claim result <= @state.requests.queue.size
   claim every position, request in @state.requests.queue {
-    is_overdue(@policy, request, @state.now) == (position < result)
+    @situation().is_overdue(request) == (position < result)
   }
 
   cutoff = @state.now - @policy.overdue_after

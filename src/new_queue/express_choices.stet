@@ -10,9 +10,8 @@ fn Chooser.choose_express(self) -> Decision? {
 
 // Finds the position in the queue of the oldest express request that has room and needs a mount.
 fn Chooser.express_position(self) -> Size? {
-  claim result == @state.requests.queue.find_where(
-    request => awaits_express_mount(@state, @policy, @lane, request)
-  )
+  claim result
+    == @state.requests.queue.find_where(request => @situation().awaits_express_mount(request))
 
   @state.requests.queue.find_where(
     request => @lane.has(request.ticket)
@@ -25,23 +24,20 @@ fn Chooser.express_position(self) -> Size? {
 // needs a mount, unless an overdue request keeps the tape in its drive anyway.
 fn Chooser.express_read(self, next: Size?) -> Decision? {
   proved require @owed_mount is not none
-    or next == @state.requests.queue.find_where(
-      request => awaits_express_mount(@state, @policy, @lane, request)
-    )
+    or next
+      == @state.requests.queue.find_where(request => @situation().awaits_express_mount(request))
   claim if result is some(decision) {
     @state.allows(decision)
       and decision.action is :read(file)
-      and has_room(@state, @policy, @lane, file, @state.now)
-      and has_express_file(@state, @policy, @lane, file.tape)
+      and @situation().has_room(file)
+      and @situation().has_express_file(file.tape)
       and (@owed_mount is none
         or @state.now < @state.drives.all[decision.drive].loaded_at + @policy.turn)
-      and keeps_express_order(@state, @policy, @lane, decision)
+      and @situation().keeps_express_order(decision)
   }
 
   claim if result is none and @owed_mount is none and next is some(position) {
-    every drive in @state.drives.all {
-      is_done_with_express(@state, @policy, @lane, drive, position)
-    }
+    every drive in @state.drives.all { @situation().is_done_with_express(drive, position) }
   }
 
   // If a mount is owed, no drive reads past its turn, so the search needn't go on beyond that
@@ -63,19 +59,19 @@ fn Chooser.express_read(self, next: Size?) -> Decision? {
 
 fn Chooser.express_mount(self, position: Size) -> Decision? {
   proved require @state.requests.queue.get(position) is some(request)
-    and awaits_express_mount(@state, @policy, @lane, request)
+    and @situation().awaits_express_mount(request)
   proved require every drive in @state.drives.all {
-    is_done_with_express(@state, @policy, @lane, drive, position)
+    @situation().is_done_with_express(drive, position)
   }
 
   claim if result is some(decision) {
     @state.allows(decision)
       and decision.action is :mount(tape, _)
-      and has_express_file(@state, @policy, @lane, tape)
-      and unloads_fairly(@state, @policy, @lane, decision)
+      and @situation().has_express_file(tape)
+      and @situation().unloads_fairly(decision)
   }
 
-  claim if result is none { has_no_drive_for_express(@state, @policy, @lane) }
+  claim if result is none { @situation().has_no_drive_for_express() }
 
   drive = try @drive_for_express()
   @mount_in(drive, @state.requests.queue[position].file.tape)
@@ -87,10 +83,10 @@ fn Chooser.drive_for_express(self) -> Size? {
   claim if result is some(index) {
     @state.drives.all.get(index) is some(drive)
       and drive.idle_at <= @state.now
-      and is_of_first_kind(@state, @policy, @lane, drive)
+      and @situation().is_of_first_kind(drive)
   }
 
-  claim if result is none { has_no_drive_for_express(@state, @policy, @lane) }
+  claim if result is none { @situation().has_no_drive_for_express() }
 
   queue = @state.requests.queue
   if @spare_drive(queue) is some(spare) { return spare }

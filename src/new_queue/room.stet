@@ -6,7 +6,7 @@ part of new_queue
 type Room { free: ByteCount, held_for: File?, reserve: ByteCount, exempt: Set<File> = Set() }
 
 fn Room.new(state: Library, policy: Policy, lane: ExpressLane) -> Room {
-  claim result.is_for(state, policy, lane)
+  claim result.is_for(Situation(state, policy, lane))
 
   held_for = match state.requests.queue.first() {
     some(oldest) if policy.deadline(oldest) <= state.now => oldest.file
@@ -28,10 +28,8 @@ fn Room.new(state: Library, policy: Policy, lane: ExpressLane) -> Room {
   room
 }
 
-spec fn Room.is_for(self, state: Library, policy: Policy, lane: ExpressLane) -> Bool {
-  every file: File {
-    @fits(file) == has_room(state, policy, lane, file, state.now)
-  }
+spec fn Room.is_for(self, situation: Situation) -> Bool {
+  every file: File { @fits(file) == situation.has_room(file) }
 }
 
 // This is in the innermost loop of each search.
