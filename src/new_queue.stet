@@ -1,16 +1,14 @@
-// The new recall queue: which tape to mount, and in what order to read it. A choice only looks at
-// the Library and the ExpressLane, and keeps no state of its own.
-part new_queue/chooser, new_queue/express_choices, new_queue/room, new_queue/batches
-
+// The new recall queue, and what's proved of a whole run. new_queue/rules.stet defines the terms
+// that the claims use, and new_queue/chooser.stet makes the choices.
 import ./drives { Drive }
 import ./express { ExpressLane }
-import ./history { File, FileId, History, TapeId }
+import ./history { History }
 import ./library { Library }
+import ./new_queue/chooser
 import ./new_queue/rules { Situation }
-import ./new_queue/searches { idle_without, next_read }
 import ./requests { Request }
 import ./reserve
-import ./run { Decision, Run }
+import ./run { Run }
 import ./units { ByteCount, Seconds }
 
 // A request is overdue once it has waited `overdue_after`. For `turn` after a tape is loaded, its
@@ -18,6 +16,10 @@ import ./units { ByteCount, Seconds }
 // backlog would cost a tape change for every file. `reserve` is disk room that's kept for express
 // files.
 pub data Policy { overdue_after: Seconds, turn: Seconds, reserve: ByteCount = 0 }
+
+pub fn Policy.deadline(self, request: Request) -> Seconds { request.asked_at + @overdue_after }
+
+pub fn Policy.is_in_turn(self, drive: Drive, now: Seconds) -> Bool { now < drive.loaded_at + @turn }
 
 pub fn replay(history: History, policy: Policy, lane: ExpressLane) -> Run {
   proved require history.is_valid() and reserve.is_workable(history, lane, policy.reserve)
@@ -91,11 +93,7 @@ pub fn replay(history: History, policy: Policy, lane: ExpressLane) -> Run {
   claim result.accounts_for(history.events)
 
   library.replay(history, (edit state) => {
-    while decide(state, policy, lane) is some(decision) { state.start(decision) }
-    next_deadline(state, policy)
+    while chooser.decide(state, policy, lane) is some(decision) { state.start(decision) }
+    chooser.next_deadline(state, policy)
   })
 }
-
-fn Policy.deadline(self, request: Request) -> Seconds { request.asked_at + @overdue_after }
-
-fn Policy.is_in_turn(self, drive: Drive, now: Seconds) -> Bool { now < drive.loaded_at + @turn }

@@ -1,5 +1,5 @@
 // Which tape has the largest batch.
-part of new_queue
+part of chooser
 
 // What one tape could deliver into the room that the disk has now.
 type Batch { bytes: Int = 0, request_count: Int = 0 }

@@ -1,8 +1,20 @@
-// The new queue's choices: which tape to mount, in which drive, and what to read next.
-part of new_queue
+// The new queue's choices: which tape to mount, in which drive, and what to read next. A choice
+// only looks at the Library and the ExpressLane, and keeps no state of its own.
+part express_choices, batches
+
+import ../express { ExpressLane }
+import ../history { FileId, TapeId }
+import ../library { Library }
+import ../new_queue { Policy }
+import ../requests { Request }
+import ../run { Decision }
+import ../units { Seconds }
+import ./room { Room }
+import ./rules { Situation }
+import ./searches { idle_without, next_read }
 
 // Returns the next job to start, or none if the drives should wait.
-fn decide(state: Library, policy: Policy, lane: ExpressLane) -> Decision? {
+pub fn decide(state: Library, policy: Policy, lane: ExpressLane) -> Decision? {
   spec situation = Situation(state, policy, lane)
   claim if result is some(decision) { state.allows(decision) }
 
@@ -36,7 +48,7 @@ fn decide(state: Library, policy: Policy, lane: ExpressLane) -> Decision? {
 }
 
 // A request that becomes overdue may take a drive that's waiting for room.
-fn next_deadline(state: Library, policy: Policy) -> Seconds? {
+pub fn next_deadline(state: Library, policy: Policy) -> Seconds? {
   deadline = policy.deadline(state.requests.queue[try oldest_shelved(state)])
   if deadline > state.now { deadline } else { none }
 }

@@ -1,5 +1,5 @@
 // The choices that favor express requests. The new queue tries these before its usual ones.
-part of new_queue
+part of chooser
 
 fn Chooser.choose_express(self) -> Decision? {
   if not @lane.is_open { return none }  // This saves scanning the backlog.

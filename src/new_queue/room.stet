@@ -1,11 +1,16 @@
 // Which files have room on the staging disk.
-part of new_queue
+import ../express { ExpressLane }
+import ../history { File }
+import ../library { Library }
+import ../new_queue { Policy }
+import ../units { ByteCount }
+import ./rules { Situation }
 
 // The disk's free space, some of which is held for the oldest request once that's overdue. Of
 // the files that only fit by using the reserve, `exempt` has those that may.
-type Room { free: ByteCount, held_for: File?, reserve: ByteCount, exempt: Set<File> = Set() }
+pub type Room { free: ByteCount, held_for: File?, reserve: ByteCount, exempt: Set<File> = Set() }
 
-fn Room.new(state: Library, policy: Policy, lane: ExpressLane) -> Room {
+pub fn Room.new(state: Library, policy: Policy, lane: ExpressLane) -> Room {
   claim result.is_for(Situation(state, policy, lane))
 
   held_for = match state.requests.queue.first() {
@@ -28,17 +33,17 @@ fn Room.new(state: Library, policy: Policy, lane: ExpressLane) -> Room {
   room
 }
 
-spec fn Room.is_for(self, situation: Situation) -> Bool {
+pub spec fn Room.is_for(self, situation: Situation) -> Bool {
   every file: File { @fits(file) == situation.has_room(file) }
 }
 
 // This is in the innermost loop of each search.
-inline fn Room.fits(self, file: File) -> Bool {
+pub inline fn Room.fits(self, file: File) -> Bool {
   file.size <= @outside_reserve(file) or (@needs_reserve(file) and @exempt.has(file))
 }
 
 // The room that's neither reserved nor held for another file.
-fn Room.outside_reserve(self, file: File) -> Int {
+pub fn Room.outside_reserve(self, file: File) -> Int {
   @free - @reserve - if @held_for is some(other) and other != file { other.size } else { 0 }
 }
 
