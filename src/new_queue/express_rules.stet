@@ -1,11 +1,6 @@
 // The rules of the express lane.
 part of rules
 
-// The request is express, and its file has room.
-pub spec fn Situation.is_favored(self, request: Request) -> Bool {
-  @lane.has(request.ticket) and @has_room(request.file)
-}
-
 // While an express file has room and its tape is shelved, a mount, or a read after its tape's turn,
 // is only for a tape that an express or overdue request needs.
 pub spec fn Situation.yields_to_express(self, decision: Decision) -> Bool {
@@ -35,14 +30,6 @@ pub spec fn Situation.keeps_express_order(self, decision: Decision) -> Bool {
   }
 }
 
-pub spec fn Situation.needs_express_mount(self) -> Bool {
-  any request in @queue { @awaits_express_mount(request) }
-}
-
-pub spec fn Situation.awaits_express_mount(self, request: Request) -> Bool {
-  @is_favored(request) and @is_shelved(request.file.tape)
-}
-
 // The new tape has an express request with room, and the drive's own has none that's ahead of it,
 // so two express requests can't keep taking a drive from each other. No idle drive is spare or
 // waiting for room.
@@ -54,29 +41,6 @@ pub spec fn Situation.gives_way_to_express(self, drive: Drive, tape: TapeId) -> 
   goes_first
     and @has_had_turn(drive)
     and every other in @drives { other.idle_at > @now or not @may_give_up_tape(other) }
-}
-
-// An express request that's ahead of this position has a file with room on the drive's tape.
-pub spec fn Situation.has_express_ahead(self, drive: Drive, position: Int) -> Bool {
-  any earlier, request in @queue {
-    earlier < position and drive.tape == request.file.tape and @is_favored(request)
-  }
-}
-
-pub spec fn Situation.has_express_file(self, tape: TapeId) -> Bool {
-  any request in @queue { request.file.tape == tape and @is_favored(request) }
-}
-
-// The tape's turn is over, and no overdue request needs it.
-pub spec fn Situation.has_had_turn(self, drive: Drive) -> Bool {
-  @now >= drive.loaded_at + @policy.turn
-    and every request in @queue { drive.tape != request.file.tape or not @is_overdue(request) }
-}
-
-// If the drive is idle and its tape has had its turn, it has no express file left to read for a
-// request ahead of this position.
-pub spec fn Situation.is_done_with_express(self, drive: Drive, position: Int) -> Bool {
-  drive.idle_at > @now or not @has_had_turn(drive) or not @has_express_ahead(drive, position)
 }
 
 pub spec fn Situation.is_of_first_kind(self, drive: Drive) -> Bool {
@@ -94,4 +58,40 @@ pub spec fn Situation.has_no_drive_for_express(self) -> Bool {
   every drive in @drives {
     drive.idle_at > @now or not (@may_give_up_tape(drive) or @has_had_turn(drive))
   }
+}
+
+// If the drive is idle and its tape has had its turn, it has no express file left to read for a
+// request ahead of this position.
+pub spec fn Situation.is_done_with_express(self, drive: Drive, position: Int) -> Bool {
+  drive.idle_at > @now or not @has_had_turn(drive) or not @has_express_ahead(drive, position)
+}
+
+// The request is express, and its file has room.
+pub spec fn Situation.is_favored(self, request: Request) -> Bool {
+  @lane.has(request.ticket) and @has_room(request.file)
+}
+
+pub spec fn Situation.awaits_express_mount(self, request: Request) -> Bool {
+  @is_favored(request) and @is_shelved(request.file.tape)
+}
+
+pub spec fn Situation.needs_express_mount(self) -> Bool {
+  any request in @queue { @awaits_express_mount(request) }
+}
+
+pub spec fn Situation.has_express_file(self, tape: TapeId) -> Bool {
+  any request in @queue { request.file.tape == tape and @is_favored(request) }
+}
+
+// An express request that's ahead of this position has a file with room on the drive's tape.
+pub spec fn Situation.has_express_ahead(self, drive: Drive, position: Int) -> Bool {
+  any earlier, request in @queue {
+    earlier < position and drive.tape == request.file.tape and @is_favored(request)
+  }
+}
+
+// The tape's turn is over, and no overdue request needs it.
+pub spec fn Situation.has_had_turn(self, drive: Drive) -> Bool {
+  @now >= drive.loaded_at + @policy.turn
+    and every request in @queue { drive.tape != request.file.tape or not @is_overdue(request) }
 }
