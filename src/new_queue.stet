@@ -65,7 +65,8 @@ pub fn replay(history: History, policy: Policy, lane: ExpressLane) -> Run {
         and state.requests.queue.first() is some(oldest)
         and situation.is_overdue(oldest)
         and file != oldest.file {
-      state.disk.size - state.disk.used - file.size >= situation.room_to_start(oldest.file)
+      state.disk.size - state.disk.used - file.size
+        >= oldest.file.size + situation.reserve_for(oldest.file)
     }
   }
 

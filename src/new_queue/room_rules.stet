@@ -2,31 +2,22 @@
 part of rules
 
 pub spec fn Situation.has_room(self, file: File) -> Bool {
-  @disk.used + file.size <= @disk.size
-    and @leaves_room_for_oldest(file)
-    and (@leaves_reserve(file) or @is_express_file(file))
+  @disk.used + file.size + @room_to_leave(file) <= @disk.size
 }
 
-pub spec fn Situation.leaves_room_for_oldest(self, file: File) -> Bool {
-  oldest = @queue.first() else return true
-  @now - oldest.asked_at < @policy.overdue_after
-    or file == oldest.file
-    or @disk.used + file.size + @room_to_start(oldest.file) <= @disk.size
-}
-
-// Room that's held for the oldest request counts as taken.
-pub spec fn Situation.leaves_reserve(self, file: File) -> Bool {
-  held = match @queue.first() {
-    some(oldest) if @is_overdue(oldest) and oldest.file != file => oldest.file.size
-    else => 0
+// What has to be left free once the file's read starts. When the oldest request is overdue, its
+// file's size is held against every other file, and so is the reserve if either has to leave it.
+spec fn Situation.room_to_leave(self, file: File) -> Int {
+  match @queue.first() {
+    some(oldest) if @is_overdue(oldest) and oldest.file != file =>
+      oldest.file.size + max(@reserve_for(oldest.file), @reserve_for(file))
+    else => @reserve_for(file)
   }
-
-  @disk.used + held + file.size + @policy.reserve <= @disk.size
 }
 
-// The least free room with which a read of the file could start.
-pub spec fn Situation.room_to_start(self, file: File) -> Int {
-  file.size + if @is_express_file(file) { 0 } else { @policy.reserve }
+// Only an express file may use the reserve.
+pub spec fn Situation.reserve_for(self, file: File) -> Int {
+  if @is_express_file(file) { 0 } else { @policy.reserve }
 }
 
 pub spec fn Situation.is_express_file(self, file: File) -> Bool {
