@@ -4,8 +4,8 @@ part of chooser
 // What one tape could deliver into the room that the disk has now.
 type Batch { bytes: Int = 0, request_count: Int = 0 }
 
-// Finds the shelved tape that would serve the most requests. A tie goes to the longest wait. None
-// of their files may use the reserve, since an express or overdue mount would have come first.
+// Finds the shelved tape that would serve the most requests. A tie goes to the longest wait. Each
+// file has the ordinary limit, since an express or overdue mount would have come first.
 fn Chooser.best_batch(self) -> TapeId? {
   spec situation = @situation()
   claim if result is some(tape) {
@@ -32,7 +32,7 @@ fn Chooser.best_batch(self) -> TapeId? {
     if not @room.fits(file) or @state.drives.holds(file.tape) { continue }
     edit batch = batches.get_or_insert(file.tape, Batch {})
     if not counted.has(file.id) {
-      if file.size > @room.outside_reserve(file) - batch.bytes { continue }
+      if file.size > @room.ordinary_limit - batch.bytes { continue }
       counted.add(file.id)
       batch.bytes += file.size
     }

@@ -1,52 +1,63 @@
-// Which files have room on the staging disk.
+// Which files have room on the staging disk, once held room and the reserve are allowed for.
 import ../express { ExpressLane }
 import ../history { File }
 import ../library { Library }
 import ../new_queue { Policy }
-import ../units { ByteCount }
+import ../requests { Request }
 import ./rules { Situation }
 
-// The disk's free space, some of which is held for the oldest request once that's overdue. Of
-// the files that only fit by using the reserve, `exempt` has those that may.
-pub type Room { free: ByteCount, held_for: File?, reserve: ByteCount, exempt: Set<File> = Set() }
+// The limits are the sizes of the largest ordinary and express files that have room. They apply to
+// every file but the one that room is held for.
+pub type Room {
+  pub readonly ordinary_limit: Int,
+  express_limit: Int,
+  held: Held? = none,
+  express_files: Set<File> = Set(),  // just those whose size is between the two limits
+}
+
+type Held { file: File, fits: Bool }
 
 pub fn Room.new(state: Library, policy: Policy, lane: ExpressLane) -> Room {
   claim result.is_for(Situation(state, policy, lane))
 
-  held_for = match state.requests.queue.first() {
-    some(oldest) if policy.deadline(oldest) <= state.now => oldest.file
-    else => none
-  }
+  // An ordinary file has to leave the reserve free, and an express file may use it.
+  free = state.disk.room()
+  var room = Room { ordinary_limit: free - policy.reserve, express_limit: free }
 
-  var room = Room { free: state.disk.room(), held_for, reserve: policy.reserve }
-  if policy.reserve == 0 { return room }  // This saves scanning the backlog.
-
-  // An ordinary file needs the reserve free as well, so that's held for it too.
+  // Once the oldest request is overdue, every other file has to leave all that it needs to start.
   queue = state.requests.queue
-  if held_for is some(file)
-      and not queue.any(request => request.file == file and lane.has(request.ticket)) {
-    return room
+  if queue.first() is some(oldest) and policy.deadline(oldest) <= state.now {
+    needed = room_to_start(oldest.file, queue, policy, lane)
+    room.held = Held { file: oldest.file, fits: needed <= free }
+    room.express_limit -= needed
+    room.ordinary_limit -= oldest.file.size  // This limit already leaves the reserve.
   }
 
-  express = queue.filter(request => room.needs_reserve(request.file) and lane.has(request.ticket))
-  room.exempt = Set.of(express.map(request => request.file))
+  if room.express_limit == room.ordinary_limit { return room }  // This saves scanning the backlog.
+  express =
+    queue.filter(request => room.is_between_limits(request.file) and lane.has(request.ticket))
+  room.express_files = Set.of(express.map(request => request.file))
   room
-}
-
-pub spec fn Room.is_for(self, situation: Situation) -> Bool {
-  every file: File { @fits(file) == situation.has_room(file) }
 }
 
 // This is in the innermost loop of each search.
 pub inline fn Room.fits(self, file: File) -> Bool {
-  file.size <= @outside_reserve(file) or (@needs_reserve(file) and @exempt.has(file))
+  if @held is some(held) and held.file == file { return held.fits }
+  file.size <= @ordinary_limit or (file.size <= @express_limit and @express_files.has(file))
 }
 
-// The room that's neither reserved nor held for another file.
-pub fn Room.outside_reserve(self, file: File) -> Int {
-  @free - @reserve - if @held_for is some(other) and other != file { other.size } else { 0 }
+fn Room.is_between_limits(self, file: File) -> Bool {
+  @ordinary_limit < file.size <= @express_limit
 }
 
-fn Room.needs_reserve(self, file: File) -> Bool {
-  0 < file.size - @outside_reserve(file) <= @reserve
+// The file's size, and the reserve too unless an express request is waiting for it.
+fn room_to_start(file: File, queue: [Request], policy: Policy, lane: ExpressLane) -> Int {
+  if policy.reserve == 0 { return file.size }  // This saves scanning the backlog.
+  is_express = queue.any(request => request.file == file and lane.has(request.ticket))
+  if is_express { file.size } else { file.size + policy.reserve }
+}
+
+// The code and the rules agree on every file.
+pub spec fn Room.is_for(self, situation: Situation) -> Bool {
+  every file: File { @fits(file) == situation.has_room(file) }
 }
