@@ -3,15 +3,14 @@ part of chooser
 
 fn Chooser.choose_express(self) -> Decision? {
   if not @lane.is_open { return none }  // This saves scanning the backlog.
-  next = if @owed_mount is none { @express_position() } else { none }
-  if @express_read(next) is some(read) { return read }
-  @express_mount(try next)
+  awaited_mount = if @owed_mount is none { @find_awaited_mount() } else { none }
+  if @express_read(awaited_mount) is some(read) { return read }
+  @express_mount(try awaited_mount)
 }
 
 // Finds the position in the queue of the oldest express request that has room and needs a mount.
-fn Chooser.express_position(self) -> Size? {
-  claim result
-    == @state.requests.queue.find_where(request => @situation().awaits_express_mount(request))
+fn Chooser.find_awaited_mount(self) -> Size? {
+  claim result == @situation().awaited_mount()
 
   @state.requests.queue.find_where(
     request => @lane.has(request.ticket)
@@ -20,23 +19,20 @@ fn Chooser.express_position(self) -> Size? {
   )
 }
 
-// After a tape's turn, overdue requests come first. So does the express request at `next`, which
-// needs a mount, unless an overdue request keeps the tape in its drive anyway.
-fn Chooser.express_read(self, next: Size?) -> Decision? {
-  proved require @owed_mount is not none
-    or next
-      == @state.requests.queue.find_where(request => @situation().awaits_express_mount(request))
+// After a tape's turn, overdue requests come first. So does the express request at `awaited_mount`,
+// unless an overdue request keeps the tape in its drive anyway.
+fn Chooser.express_read(self, awaited_mount: Size?) -> Decision? {
+  proved require @owed_mount is not none or awaited_mount == @situation().awaited_mount()
   claim if result is some(decision) {
     @state.allows(decision)
       and decision.action is :read(file)
       and @situation().has_room(file)
       and @situation().has_express_file(file.tape)
-      and (@owed_mount is none
-        or @state.now < @state.drives.all[decision.drive].loaded_at + @policy.turn)
+      and (@owed_mount is none or @situation().is_in_turn(@state.drives.all[decision.drive]))
       and @situation().keeps_express_order(decision)
   }
 
-  claim if result is none and @owed_mount is none and next is some(position) {
+  claim if result is none and @owed_mount is none and awaited_mount is some(position) {
     every drive in @state.drives.all { @situation().is_done_with_express(drive, position) }
   }
 
@@ -51,7 +47,7 @@ fn Chooser.express_read(self, next: Size?) -> Decision? {
     if not drive.is_idle(@state.now) { return 0 }
     if @policy.is_in_turn(drive, @state.now) { return queue.size }
     if @owed_mount is not none or not has_no_urgent[index] { return 0 }
-    if may_unload[index] and next is some(position) { position } else { queue.size }
+    if may_unload[index] and awaited_mount is some(position) { position } else { queue.size }
   })
 
   next_read(@state, reach, request => @lane.has(request.ticket) and @room.fits(request.file))
@@ -83,7 +79,7 @@ fn Chooser.drive_for_express(self) -> Size? {
   claim if result is some(index) {
     @state.drives.all.get(index) is some(drive)
       and drive.idle_at <= @state.now
-      and @situation().is_of_first_kind(drive)
+      and @situation().is_best_kind_for_express(drive)
   }
 
   claim if result is none { @situation().has_no_drive_for_express() }

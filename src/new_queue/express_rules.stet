@@ -5,7 +5,7 @@ part of rules
 // is only for a tape that an express or overdue request needs.
 pub spec fn Situation.yields_to_express(self, decision: Decision) -> Bool {
   drive = @drives.get(decision.drive) else return false
-  if decision.action is :read(_) and @now < drive.loaded_at + @policy.turn { return true }
+  if decision.action is :read(_) and @is_in_turn(drive) { return true }
   tape = match decision.action {
     :mount(mounted, _) => mounted
     :read(file) => file.tape
@@ -16,12 +16,12 @@ pub spec fn Situation.yields_to_express(self, decision: Decision) -> Bool {
   }
 }
 
-// While an express request has room and needs a mount, a tape that has had its turn is only read
+// While an express request has room and needs a mount, an interruptible tape is only read
 // for an express request that's ahead of it.
 pub spec fn Situation.keeps_express_order(self, decision: Decision) -> Bool {
   :read(file) = decision.action else return true
   drive = @drives.get(decision.drive) else return false
-  not @has_had_turn(drive) or every position, request in @queue {
+  not @is_interruptible(drive) or every position, request in @queue {
     if @awaits_express_mount(request) {
       any earlier in 0..position {
         @queue[earlier].file == file and @lane.has(@queue[earlier].ticket)
@@ -39,11 +39,13 @@ pub spec fn Situation.gives_way_to_express(self, drive: Drive, tape: TapeId) -> 
   }
 
   goes_first
-    and @has_had_turn(drive)
+    and @is_interruptible(drive)
     and every other in @drives { other.idle_at > @now or not @may_give_up_tape(other) }
 }
 
-pub spec fn Situation.is_of_first_kind(self, drive: Drive) -> Bool {
+// An express mount may take three kinds of drive: a spare one, or else one that's waiting for room,
+// or else an interruptible one. This drive is of the best kind that's idle now.
+pub spec fn Situation.is_best_kind_for_express(self, drive: Drive) -> Bool {
   has_spare = any index in 0..@drives.size { @is_spare(index, @queue) }
   has_waiting = any other in @drives { other.idle_at <= @now and @may_give_up_tape(other) }
 
@@ -51,19 +53,19 @@ pub spec fn Situation.is_of_first_kind(self, drive: Drive) -> Bool {
     return every request in @queue { drive.tape != request.file.tape }
   }
 
-  if has_waiting { @may_give_up_tape(drive) } else { @has_had_turn(drive) }
+  if has_waiting { @may_give_up_tape(drive) } else { @is_interruptible(drive) }
 }
 
 pub spec fn Situation.has_no_drive_for_express(self) -> Bool {
   every drive in @drives {
-    drive.idle_at > @now or not (@may_give_up_tape(drive) or @has_had_turn(drive))
+    drive.idle_at > @now or not (@may_give_up_tape(drive) or @is_interruptible(drive))
   }
 }
 
-// If the drive is idle and its tape has had its turn, it has no express file left to read for a
+// If the drive is idle and interruptible, it has no express file left to read for a
 // request ahead of this position.
 pub spec fn Situation.is_done_with_express(self, drive: Drive, position: Int) -> Bool {
-  drive.idle_at > @now or not @has_had_turn(drive) or not @has_express_ahead(drive, position)
+  drive.idle_at > @now or not @is_interruptible(drive) or not @has_express_ahead(drive, position)
 }
 
 // The request is express, and its file has room.
@@ -73,6 +75,11 @@ pub spec fn Situation.is_favored(self, request: Request) -> Bool {
 
 pub spec fn Situation.awaits_express_mount(self, request: Request) -> Bool {
   @is_favored(request) and @is_shelved(request.file.tape)
+}
+
+// The position in the queue of the oldest express request that has room and needs a mount.
+pub spec fn Situation.awaited_mount(self) -> Int? {
+  @queue.find_where(request => @awaits_express_mount(request))
 }
 
 pub spec fn Situation.needs_express_mount(self) -> Bool {
@@ -90,8 +97,7 @@ pub spec fn Situation.has_express_ahead(self, drive: Drive, position: Int) -> Bo
   }
 }
 
-// The tape's turn is over, and no overdue request needs it.
-pub spec fn Situation.has_had_turn(self, drive: Drive) -> Bool {
-  @now >= drive.loaded_at + @policy.turn
-    and every request in @queue { drive.tape != request.file.tape or not @is_overdue(request) }
+// An express request may interrupt a tape whose turn is over, unless an overdue request needs it.
+pub spec fn Situation.is_interruptible(self, drive: Drive) -> Bool {
+  not @is_in_turn(drive) and not @is_needed_by_overdue(drive)
 }

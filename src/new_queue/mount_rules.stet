@@ -9,20 +9,20 @@ pub spec fn Situation.is_fair_to_overdue(self, choice: Decision?) -> Bool {
 
 // Only someone who has waited at least as long gets a mount ahead of an overdue request, or keeps
 // an idle drive from it, or has a read started once their tape's turn is over.
-pub spec fn Situation.is_fair_to(self, overdue: Request, choice: Decision?) -> Bool {
+pub spec fn Situation.is_fair_to(self, owed: Request, choice: Decision?) -> Bool {
   decision = choice else return every drive in @drives {
     drive.idle_at > @now or any other in @queue {
-      other.asked_at <= overdue.asked_at and other.file.tape == drive.tape
+      other.asked_at <= owed.asked_at and other.file.tape == drive.tape
     }
   }
 
   drive = @drives.get(decision.drive) else return false
   match decision.action {
     :mount(tape, _) => any other in @queue {
-      other.asked_at <= overdue.asked_at and other.file.tape == tape
+      other.asked_at <= owed.asked_at and other.file.tape == tape
     }
-    :read(file) => @now < drive.loaded_at + @policy.turn
-      or any other in @queue { other.asked_at <= overdue.asked_at and other.file == file }
+    :read(file) => @is_in_turn(drive)
+      or any other in @queue { other.asked_at <= owed.asked_at and other.file == file }
   }
 }
 

@@ -43,10 +43,20 @@ pub spec fn Situation.is_shelved(self, tape: TapeId) -> Bool {
   every drive in @drives { drive.tape != tape }
 }
 
+// An overdue request is owed a mount if its tape isn't in a drive.
 pub spec fn Situation.is_owed_mount(self, request: Request) -> Bool {
   @is_overdue(request) and @is_shelved(request.file.tape)
 }
 
+pub spec fn Situation.is_in_turn(self, drive: Drive) -> Bool {
+  @now < drive.loaded_at + @policy.turn
+}
+
+spec fn Situation.is_needed_by_overdue(self, drive: Drive) -> Bool {
+  any request in @queue { drive.tape == request.file.tape and @is_overdue(request) }
+}
+
+// The drive is idle, and none of these requests needs its tape, if it has one.
 pub spec fn Situation.is_spare(self, index: Int, requests: [Request]) -> Bool {
   drive = @drives.get(index) else return false
   drive.idle_at <= @now and every request in requests { drive.tape != request.file.tape }

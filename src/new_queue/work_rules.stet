@@ -19,8 +19,7 @@ pub spec fn Situation.may_read(self, drive: Drive, position: Int) -> Bool {
   request = @queue.get(position) else return false
   drive.tape == request.file.tape
     and @has_room(request.file)
-    and (@now < drive.loaded_at + @policy.turn
-      or every earlier in 0..position { not @is_owed_mount(@queue[earlier]) })
+    and (@is_in_turn(drive) or every earlier in 0..position { not @is_owed_mount(@queue[earlier]) })
 }
 
 // An overdue request may take any drive whose tape no earlier request needs. Another needs room
@@ -42,8 +41,7 @@ pub spec fn Situation.blocks_no_drive(self) -> Bool {
     @is_shelved(request.file.tape) and @has_room(request.file)
   }
 
-  is_mount_owed or not is_mount_wanted or every drive in @drives {
-    drive.idle_at > @now
-      or any request in @queue { drive.tape == request.file.tape and @is_overdue(request) }
-  }
+  is_mount_owed
+    or not is_mount_wanted
+    or every drive in @drives { drive.idle_at > @now or @is_needed_by_overdue(drive) }
 }
