@@ -1,6 +1,5 @@
 // The new recall queue, and what's proved of a whole run. new_queue/rules.stet defines the terms
 // that the claims use, and new_queue/chooser.stet makes the choices.
-import ./drives { Drive }
 import ./express { ExpressLane }
 import ./history { History }
 import ./library { Library }
@@ -18,8 +17,6 @@ import ./units { ByteCount, Seconds }
 pub data Policy { overdue_after: Seconds, turn: Seconds, reserve: ByteCount = 0 }
 
 pub fn Policy.deadline(self, request: Request) -> Seconds { request.asked_at + @overdue_after }
-
-pub fn Policy.is_in_turn(self, drive: Drive, now: Seconds) -> Bool { now < drive.loaded_at + @turn }
 
 pub fn replay(history: History, policy: Policy, lane: ExpressLane) -> Run {
   proved require history.is_valid() and reserve.is_workable(history, lane, policy.reserve)

@@ -11,7 +11,7 @@ import ../run { Decision }
 import ../units { Seconds }
 import ./room { Room }
 import ./rules { Situation }
-import ./searches { idle_without, next_read }
+import ./searches { busy_or_needed, busy_or_readable, next_read }
 
 // Returns the next job to start, or none if the drives should wait.
 pub fn decide(state: Library, policy: Policy, lane: ExpressLane) -> Decision? {
@@ -90,18 +90,29 @@ fn Chooser.choose_read(self) -> Decision? {
     every drive in @state.drives.all { @situation().has_nothing_to_read(drive) }
   }
 
-  queue = @state.requests.queue
-  ahead_count = @owed_mount else queue.size
-  urgent_count = min(ahead_count, @count_overdue())
-  has_no_urgent = idle_without(@state, queue[..urgent_count], request => @room.fits(request.file))
-  reach: List<Size> = List.filled_by(@state.drives.all.size, index => {
-    drive = @state.drives.all[index]
-    if not drive.is_idle(@state.now) { return 0 }
-    if @policy.is_in_turn(drive, @state.now) { return queue.size }
-    if has_no_urgent[index] { ahead_count } else { urgent_count }
-  })
-
+  urgent = @urgent_requests()
+  has_urgent_read = busy_or_readable(@state, urgent, @room)
+  ahead_count = @owed_mount else @state.requests.queue.size
+  reach = @reach(index => if has_urgent_read[index] { urgent.size } else { ahead_count })
   next_read(@state, reach, request => @room.fits(request.file))
+}
+
+// For each drive, how many requests from the front of the queue it may read for. That's none if
+// it's busy, and all of them during its tape's turn.
+fn Chooser.reach(self, after_turn: fn(Size) -> Size) -> List<Size> {
+  List.filled_by(@state.drives.all.size, index => {
+    if not @state.drives.all[index].is_idle(@state.now) { return 0 }
+    if @is_in_turn(index) { @state.requests.queue.size } else { after_turn(index) }
+  })
+}
+
+fn Chooser.is_in_turn(self, drive: Size) -> Bool {
+  @state.now < @state.drives.all[drive].loaded_at + @policy.turn
+}
+
+// The overdue requests that are ahead of any that's owed a mount.
+fn Chooser.urgent_requests(self) -> [Request] {
+  @state.requests.queue[..@owed_mount else @count_overdue()]
 }
 
 fn Chooser.mount_for_overdue(self, position: Size) -> Decision? {
@@ -114,7 +125,6 @@ fn Chooser.mount_for_overdue(self, position: Size) -> Decision? {
 // If there's no other, it gives up that tape, unless an overdue request needs it.
 fn Chooser.mount_for_batch(self) -> Decision? {
   proved require every request in @state.requests.queue { not @situation().is_owed_mount(request) }
-
   proved require every drive in @state.drives.all { @situation().has_nothing_to_read(drive) }
 
   claim if result is some(decision) {
@@ -146,8 +156,8 @@ fn Chooser.spare_drive(self, requests: [Request]) -> Size? {
     every index in 0..@state.drives.all.size { not @situation().is_spare(index, requests) }
   }
 
-  is_unneeded = idle_without(@state, requests, _ => true)
-  @longest_idle(index => is_unneeded[index])
+  is_needed = busy_or_needed(@state, requests)
+  @longest_idle(index => not is_needed[index])
 }
 
 // As in the old queue, a mount takes the drive that has been idle longest, which is an empty one if

@@ -36,18 +36,13 @@ fn Chooser.express_read(self, awaited_mount: Size?) -> Decision? {
     every drive in @state.drives.all { @situation().is_done_with_express(drive, position) }
   }
 
-  // If a mount is owed, no drive reads past its turn, so the search needn't go on beyond that
-  // request.
-  queue = @state.requests.queue
-  overdue = queue[..@owed_mount else @count_overdue()]
-  may_unload = idle_without(@state, overdue, _ => true)
-  has_no_urgent = idle_without(@state, overdue, request => @room.fits(request.file))
-  reach: List<Size> = List.filled_by(@state.drives.all.size, index => {
-    drive = @state.drives.all[index]
-    if not drive.is_idle(@state.now) { return 0 }
-    if @policy.is_in_turn(drive, @state.now) { return queue.size }
-    if @owed_mount is not none or not has_no_urgent[index] { return 0 }
-    if may_unload[index] and awaited_mount is some(position) { position } else { queue.size }
+  urgent = @urgent_requests()
+  has_urgent_read = busy_or_readable(@state, urgent, @room)
+  is_needed_by_urgent = busy_or_needed(@state, urgent)
+  queue_size = @state.requests.queue.size
+  reach = @reach(index => {
+    if @owed_mount is not none or has_urgent_read[index] { return 0 }
+    if is_needed_by_urgent[index] { queue_size } else { awaited_mount else queue_size }
   })
 
   next_read(@state, reach, request => @lane.has(request.ticket) and @room.fits(request.file))
@@ -87,10 +82,8 @@ fn Chooser.drive_for_express(self) -> Size? {
   queue = @state.requests.queue
   if @spare_drive(queue) is some(spare) { return spare }
 
-  may_unload = idle_without(@state, queue[..@count_overdue()], _ => true)
-  has_no_read = idle_without(@state, queue, request => @room.fits(request.file))
-  waiting = @longest_idle(index => may_unload[index] and has_no_read[index])
-  waiting else @longest_idle(
-    index => may_unload[index] and not @policy.is_in_turn(@state.drives.all[index], @state.now)
-  )
+  is_needed_by_overdue = busy_or_needed(@state, queue[..@count_overdue()])
+  has_read = busy_or_readable(@state, queue, @room)
+  waiting = @longest_idle(index => not (is_needed_by_overdue[index] or has_read[index]))
+  waiting else @longest_idle(index => not (is_needed_by_overdue[index] or @is_in_turn(index)))
 }

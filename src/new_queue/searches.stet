@@ -4,34 +4,41 @@ import ../library { Library }
 import ../requests { Request }
 import ../run { Decision }
 import ../units { ByteCount }
+import ./room { Room }
 
-// For each drive, whether it's idle and none of these requests that's `wanted` is for its tape.
-pub fn idle_without(
-  state: Library,
-  requests: [Request],
-  wanted: fn(Request) -> Bool,
-) -> List<Bool> {
+// For each drive, whether it's busy or one of these requests needs its tape.
+pub fn busy_or_needed(state: Library, requests: [Request]) -> List<Bool> {
+  busy_or_wanted(state, requests, _ => true)
+}
+
+// For each drive, whether it's busy or one of these requests has a file with room on its tape.
+pub fn busy_or_readable(state: Library, requests: [Request], room: Room) -> List<Bool> {
+  busy_or_wanted(state, requests, request => room.fits(request.file))
+}
+
+// Marking the busy drives first lets the search stop as soon as it has marked the idle ones.
+fn busy_or_wanted(state: Library, requests: [Request], wanted: fn(Request) -> Bool) -> List<Bool> {
   claim result.size == state.drives.all.size
   claim every index, drive in state.drives.all {
     result[index]
-      == (drive.idle_at <= state.now
-        and every request in requests { drive.tape != request.file.tape or not wanted(request) })
+      == (drive.idle_at > state.now
+        or any request in requests { drive.tape == request.file.tape and wanted(request) })
   }
 
-  var marks = state.drives.all.map(drive => drive.is_idle(state.now))
-  var left = marks.count(mark => mark)
+  var marks = state.drives.all.map(drive => not drive.is_idle(state.now))
+  var left = marks.count(mark => not mark)
   for position, request in requests {
-    invariant marks.size == state.drives.all.size and left == marks.count(mark => mark)
+    invariant marks.size == state.drives.all.size and left == marks.count(mark => not mark)
     invariant every index, drive in state.drives.all {
       marks[index]
-        == (drive.idle_at <= state.now and every earlier in requests[..position] {
-          drive.tape != earlier.file.tape or not wanted(earlier)
+        == (drive.idle_at > state.now or any earlier in requests[..position] {
+          drive.tape == earlier.file.tape and wanted(earlier)
         })
     }
 
     index = state.drives.holder(request.file.tape) else continue
-    if not marks[index] or not wanted(request) { continue }
-    marks[index] = false
+    if marks[index] or not wanted(request) { continue }
+    marks[index] = true
     left -= 1
     if left == 0 { break }
   }
