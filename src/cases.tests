@@ -1,13 +1,6 @@
 // The owner's own cases, for drives that wait for room and for drives that are swapped.
-import server/scenarios { CommandResult, run_command, write_file }
-import ./main
-
-pub fn expect_report(arguments: Str, history: Str, report: Str) {
-  scenarios.run(main.main, autostart: false, () => {
-    write_file("history.txt", history)
-    expect run_command(arguments) == CommandResult { stdout: report }
-  })
-}
+import server/scenarios
+import ./tool { expect_report }
 
 test "a waiting tape makes way for an older request, and is mounted again once it's overdue"
     with scenarios {

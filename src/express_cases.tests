@@ -1,7 +1,6 @@
 // The owner's own cases for the express lane.
-import server/scenarios { run_command, write_file }
-import ./cases { expect_report }
-import ./main
+import server/scenarios
+import ./tool { expect_refusal, expect_report }
 
 test "express requests are mounted before a larger batch, in line order" with scenarios {
   history = """
@@ -305,11 +304,7 @@ test "a limit that isn't a whole number is a bad option" with scenarios {
     0:00 request cy c
     0:00 request bo b
     """
-  scenarios.run(main.main, autostart: false, () => {
-    write_file("history.txt", history)
-    refused = run_command("--express 2.5 history.txt")
-    expect refused.exit_code == 2 and refused.stdout == "" and refused.stderr.contains("--express")
-  })
+  expect_refusal("--express 2.5 history.txt", history, ["--express"])
 }
 
 test "later express requests don't keep an earlier one from its mount" with scenarios {

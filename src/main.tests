@@ -1,8 +1,6 @@
-// These run the real main, and the real C code, on a simulated machine.
-import server/scenarios { CommandResult, run_command, write_file }
+import server/scenarios { CommandResult }
 import ./samples { Sample }
-
-fn with_tool(scene: fn()) { scenarios.run(main, autostart: false, scene) }
+import ./tool { expect_refusal, expect_report, run_tool }
 
 // The old queue serves the first two at 0:02:10 and 0:05:26, and Ann gives up on her second file.
 // The new one serves Ann at 0:02:10 and 0:02:50, and Zoe at 0:06:06.
@@ -39,21 +37,16 @@ const interleaved_report = """
   """
 
 test "a history in a file or on standard input is compared" with scenarios {
-  with_tool(() => {
-    write_file("history", interleaved())
-    expect run_command("history") == CommandResult { stdout: interleaved_report }
-    expect run_command("-", input: interleaved()) == CommandResult { stdout: interleaved_report }
-  })
+  expect_report("history.txt", interleaved(), interleaved_report)
+  expect_report("-", interleaved(), interleaved_report)
 }
 
 test "with no patience and no turn, the new queue chooses as the old one does" with scenarios {
-  with_tool(() => {
-    strict = run_command("--overdue 0s --turn 0s -", input: interleaved())
-    expect strict.stdout.starts_with("The two queues made the same decisions.\n\n")
-    expect run_command("--overdue 0s -", input: interleaved()).stdout == interleaved_report
-    expect run_command("--turn 0s -", input: interleaved()).stdout == interleaved_report
-    expect run_command("--overdue 110s --turn 40s -", input: interleaved()) == strict
-  })
+  strict = run_tool("--overdue 0s --turn 0s -", interleaved())
+  expect strict.stdout.starts_with("The two queues made the same decisions.\n\n")
+  expect_report("--overdue 0s -", interleaved(), interleaved_report)
+  expect_report("--turn 0s -", interleaved(), interleaved_report)
+  expect run_tool("--overdue 110s --turn 40s -", interleaved()) == strict
 }
 
 test "a queue may have run out of decisions where the two differ" with scenarios {
@@ -66,12 +59,8 @@ test "a queue may have run out of decisions where the two differ" with scenarios
     "0:05 cancel cy a2",
   ]
 
-  with_tool(() => {
-    compared = run_command("-", input: Sample { disk: "30G", events }.text())
-    expect compared.stdout.contains(
-      "old  has nothing more to do\n  new  0:02:10 drive 1 reads a2\n"
-    )
-  })
+  compared = run_tool("-", Sample { disk: "30G", events }.text())
+  expect compared.stdout.contains("old  has nothing more to do\n  new  0:02:10 drive 1 reads a2\n")
 }
 
 // At 0:10 both queues mount B in drive 2 and read a2 in drive 1, but they get to the two drives in
@@ -80,17 +69,15 @@ test "jobs that both queues start in the same second aren't a difference" with s
   events: List<Str> = ["0:00 request ann a1", "0:10 request bo b1", "0:10 request ann a2"]
   later: List<Str> = ["0:20 request cy a4", "0:20 request cy a3"]
 
-  with_tool(() => {
-    same = run_command("-", input: Sample { drives: 2, events }.text())
-    expect same.stdout.lines()[0] == "The two queues made the same decisions."
+  same = run_tool("-", Sample { drives: 2, events }.text())
+  expect same.stdout.lines()[0] == "The two queues made the same decisions."
 
-    different = run_command("-", input: Sample { drives: 2, events: events + later }.text())
-    expect different.stdout.lines()[..3] == [
-      "The queues first differ at decision 6:",
-      "  old  0:20:00 drive 1 reads a4",
-      "  new  0:20:00 drive 1 reads a3",
-    ]
-  })
+  different = run_tool("-", Sample { drives: 2, events: events + later }.text())
+  expect different.stdout.lines()[..3] == [
+    "The queues first differ at decision 6:",
+    "  old  0:20:00 drive 1 reads a4",
+    "  new  0:20:00 drive 1 reads a3",
+  ]
 }
 
 test "a job that both queues start isn't shown as what one did instead" with scenarios {
@@ -103,86 +90,64 @@ test "a job that both queues start isn't shown as what one did instead" with sce
     "0:10 request cy c2",
   ]
 
-  with_tool(() => {
-    compared = run_command("-", input: Sample { drives: 2, events }.text())
-    expect compared.stdout.lines()[..3] == [
-      "The queues first differ at decision 4:",
-      "  old  0:10:00 drive 2 mounts B",
-      "  new  0:10:00 drive 2 mounts C",
-    ]
-  })
+  compared = run_tool("-", Sample { drives: 2, events }.text())
+  expect compared.stdout.lines()[..3] == [
+    "The queues first differ at decision 4:",
+    "  old  0:10:00 drive 2 mounts B",
+    "  new  0:10:00 drive 2 mounts C",
+  ]
 }
 
 test "a library with no files has an empty report" with scenarios {
-  with_tool(() => {
-    compared = run_command("-", input: "drives 1\ndisk 1G\nkeep 0s")
-    expect compared.exit_code == 0 and compared.stdout.contains("Tape changes         0    0\n")
-  })
+  compared = run_tool("-", "drives 1\ndisk 1G\nkeep 0s")
+  expect compared.exit_code == 0 and compared.stdout.contains("Tape changes         0    0\n")
 }
 
 test "a bad history exits with 1, and a bad command line with 2" with scenarios {
-  with_tool(() => {
-    expect run_command("-", input: "drives 1\ndrives 2") == CommandResult {
-      exit_code: 1,
-      stderr: "which-tape: line 2: this setting was already given\n",
-    }
+  expect run_tool("-", "drives 1\ndrives 2") == CommandResult {
+    exit_code: 1,
+    stderr: "which-tape: line 2: this setting was already given\n",
+  }
 
-    write_file("binary", [0xff])
-    expect run_command("binary")
-      == CommandResult { exit_code: 1, stderr: "which-tape: the history isn't UTF-8 text\n" }
-    expect run_command("lost")
-      == CommandResult { exit_code: 2, stderr: "which-tape: \"lost\": no such file or folder\n" }
-    refused = run_command("--turn 1500ms -", input: interleaved())
-    expect refused.exit_code == 2 and refused.stderr.contains("whole seconds")
-  })
+  expect run_tool("history.txt", [0xff])
+    == CommandResult { exit_code: 1, stderr: "which-tape: the history isn't UTF-8 text\n" }
+  expect run_tool("lost", "")
+    == CommandResult { exit_code: 2, stderr: "which-tape: \"lost\": no such file or folder\n" }
+  expect_refusal("--turn 1500ms -", interleaved(), ["whole seconds"])
 }
 
 test "--express 0 is the default" with scenarios {
-  with_tool(() => {
-    expect run_command("--express 0 -", input: interleaved())
-      == CommandResult { stdout: interleaved_report }
-  })
+  expect_report("--express 0 -", interleaved(), interleaved_report)
 }
 
 test "the express rows are there even if no request is express, or every one is" with scenarios {
   history = Sample { events: ["0:00 request ann a1", "0:00 request ann a2"] }.text()
 
-  with_tool(() => {
-    expect run_command("--express 1 -", input: history).stdout.lines()[8..11] == [
-      "Express requests         0        0",
-      "Express mean wait        -        -",
-      "Other mean wait    0:02:30  0:02:30",
-    ]
+  expect run_tool("--express 1 -", history).stdout.lines()[8..11] == [
+    "Express requests         0        0",
+    "Express mean wait        -        -",
+    "Other mean wait    0:02:30  0:02:30",
+  ]
 
-    expect run_command("--express 1000000 -", input: history).stdout.lines()[8..11] == [
-      "Express requests         2        2",
-      "Express mean wait  0:02:30  0:02:30",
-      "Other mean wait          -        -",
-    ]
-  })
+  expect run_tool("--express 1000000 -", history).stdout.lines()[8..11] == [
+    "Express requests         2        2",
+    "Express mean wait  0:02:30  0:02:30",
+    "Other mean wait          -        -",
+  ]
 }
 
 test "--express only takes a whole number from 0 to 1000000" with scenarios {
   limit = each("-1", "1000001", "2.5", "1e3", "0x10", "1_000", "ten", "", "99999999999999999999")
 
-  with_tool(() => {
-    refused = run_command("--express={limit} -", input: interleaved())
-    expect refused.exit_code == 2 and refused.stdout == "" and refused.stderr.contains("--express")
-  })
+  expect_refusal("--express={limit} -", interleaved(), ["--express"])
 }
 
 test "--reserve 0 is the default, and needs no express lane" with scenarios {
-  with_tool(() => {
-    expect run_command("--reserve {each("0", "0G")} -", input: interleaved())
-      == CommandResult { stdout: interleaved_report }
-  })
+  expect_report("--reserve {each("0", "0G")} -", interleaved(), interleaved_report)
 }
 
 test "a reserve is refused with --express 0, before the history is read" with scenarios {
-  with_tool(() => {
-    refused = run_command("--express 0 --reserve 1 lost")
-    expect refused.exit_code == 2 and refused.stdout == "" and refused.stderr.contains("--express")
-  })
+  expect_refusal("--express 0 --reserve 1 lost", "", ["--express"])
 }
 
 test "a file that's too big for the reserve is refused, though an express request shares it"
@@ -195,31 +160,27 @@ test "a file that's too big for the reserve is refused, though an express reques
     "0:30 request ann a_big",
   ]
 
-  with_tool(() => {
-    history = Sample { disk: "40G", events }.text()
-    reserve = each("10000000001", "40G", "1000P")
-    expect run_command("--express 1 --reserve {reserve} -", input: history) == CommandResult {
-      exit_code: 2,
-      stderr: "which-tape: --reserve leaves no room for b_big, so it can be at most 10000000000 bytes\n",
-    }
-  })
+  history = Sample { disk: "40G", events }.text()
+  reserve = each("10000000001", "40G", "1000P")
+  expect run_tool("--express 1 --reserve {reserve} -", history) == CommandResult {
+    exit_code: 2,
+    stderr: "which-tape: --reserve leaves no room for b_big, so it can be at most 10000000000 bytes\n",
+  }
 }
 
 test "a mistake in the history is reported before a reserve that's too large" with scenarios {
-  with_tool(() => {
-    refused = run_command("--express 1 --reserve 1T -", input: interleaved() + "\nfile x A 0 1G")
-    expect refused.exit_code == 1 and refused.stderr.contains("overlaps")
-  })
+  expect_refusal(
+    "--express 1 --reserve 1T -",
+    interleaved() + "\nfile x A 0 1G",
+    ["overlaps"],
+    exit_code: 1,
+  )
 }
 
 test "--reserve only takes a size that a history could have" with scenarios {
   size = each("-1", "-1G", "0.5", "G", "10%", "'2 G'", "", "1001P", "99999999999999999999")
 
-  with_tool(() => {
-    refused = run_command("--express 1 --reserve={size} -", input: interleaved())
-    expect refused.exit_code == 2 and refused.stdout == ""
-    expect refused.stderr.contains("--reserve") and refused.stderr.contains("has to be a size")
-  })
+  expect_refusal("--express 1 --reserve={size} -", interleaved(), ["--reserve", "has to be a size"])
 }
 
 // The old queue's figures in a report with an express lane, from its totals and then its
@@ -234,10 +195,8 @@ fn old_figures(report: Str) -> List<Str> {
 test "the old queue's figures are the same whatever the reserve is" with scenarios {
   reserve = each("981G", "0.99T", "921GiB")
 
-  with_tool(() => {
-    without = run_command("--express 1 -", input: interleaved())
-    reserved = run_command("--express 1 --reserve {reserve} -", input: interleaved())
-    expect reserved.stdout != without.stdout
-    expect old_figures(reserved.stdout) == old_figures(without.stdout)
-  })
+  without = run_tool("--express 1 -", interleaved())
+  reserved = run_tool("--express 1 --reserve {reserve} -", interleaved())
+  expect reserved.stdout != without.stdout
+  expect old_figures(reserved.stdout) == old_figures(without.stdout)
 }

@@ -1,12 +1,12 @@
 // Writes random histories out as text, and checks every figure that the real main prints for them.
 import random
-import server/scenarios { CommandResult, run_command }
+import server/scenarios { CommandResult }
 import ./choices { is_express }
 import ./express { ExpressLane }
 import ./history { Event }
-import ./main
 import ./new_queue { Policy }
 import ./old_queue
+import ./tool { run_tool }
 import ./workloads { bursty_history, pick, random_history }
 
 fn clock(seconds: Int) -> Text {
@@ -140,12 +140,10 @@ test "the report has the figures of the history that was written" with scenarios
     researcher_lines(sample, old_run, new_run),
   ]
 
-  scenarios.run(main.main, autostart: false, () => {
-    options = "--overdue {policy.overdue_after}s --turn {policy.turn}s --express {limit}"
-    printed = run_command("{options} -", input: history_text(sample))
-    expect printed.exit_code == 0 and printed.stderr == ""
-    expect printed.stdout.lines().map(line => line.words().list().join(" ")) == expected.join([""])
-  })
+  options = "--overdue {policy.overdue_after}s --turn {policy.turn}s --express {limit}"
+  printed = run_tool("{options} -", history_text(sample))
+  expect printed.exit_code == 0 and printed.stderr == ""
+  expect printed.stdout.lines().map(line => line.words().list().join(" ")) == expected.join([""])
 }
 
 test "a reserve is refused just if it leaves no room for an ordinary request's file"
@@ -160,14 +158,12 @@ test "a reserve is refused just if it leaves no room for an ordinary request's f
   // If every request is express, any reserve will do.
   most = largest.map(file => sample.site.disk_size - file.size) else 1_000_000_000_000_000_000
 
-  scenarios.run(main.main, autostart: false, () => {
-    text = history_text(sample)
-    expect run_command("--express {limit} --reserve {most} -", input: text).exit_code == 0
+  text = history_text(sample)
+  expect run_tool("--express {limit} --reserve {most} -", text).exit_code == 0
 
-    file = largest else return
-    expect run_command("--express {limit} --reserve {most + 1} -", input: text) == CommandResult {
-      exit_code: 2,
-      stderr: "which-tape: --reserve leaves no room for f{Int(file.id)}, so it can be at most {most} bytes\n",
-    }
-  })
+  file = largest else return
+  expect run_tool("--express {limit} --reserve {most + 1} -", text) == CommandResult {
+    exit_code: 2,
+    stderr: "which-tape: --reserve leaves no room for f{Int(file.id)}, so it can be at most {most} bytes\n",
+  }
 }

@@ -1,7 +1,6 @@
 // The owner's own cases for the reserve.
-import server/scenarios { run_command, write_file }
-import ./cases { expect_report }
-import ./main
+import server/scenarios
+import ./tool { expect_refusal, expect_report }
 
 // Ann's three files are just the size of the disk.
 const full_disk = """
@@ -17,14 +16,6 @@ const full_disk = """
   0:00 request ann a3
   0:20 request bo b
   """
-
-fn expect_refusal(arguments: Str, history: Str, named: Str) {
-  scenarios.run(main.main, autostart: false, () => {
-    write_file("history.txt", history)
-    refused = run_command(arguments)
-    expect refused.exit_code == 2 and refused.stdout == "" and refused.stderr.contains(named)
-  })
-}
 
 test "a pull stops short of the reserve, and an express request uses it" with scenarios {
   report = """
@@ -216,11 +207,11 @@ test "a batch is sized to the room outside the reserve" with scenarios {
 }
 
 test "a reserve without an express lane is a bad option" with scenarios {
-  expect_refusal("--reserve 20G history.txt", full_disk, "--express")
+  expect_refusal("--reserve 20G history.txt", full_disk, ["--express"])
 }
 
 test "a reserve that isn't a size is a bad option" with scenarios {
-  expect_refusal("--express 1 --reserve lots history.txt", full_disk, "--reserve")
+  expect_refusal("--express 1 --reserve lots history.txt", full_disk, ["--reserve"])
 }
 
 test "a trickle of express requests doesn't keep an overdue file out" with scenarios {
@@ -364,7 +355,7 @@ test "a reserve that leaves no room for an ordinary request's file is refused" w
     0:00 request ann s.nc
     4:10 request bo b.nc
     """
-  expect_refusal("--express 1 --reserve 20G history.txt", history, "--reserve")
+  expect_refusal("--express 1 --reserve 20G history.txt", history, ["--reserve"])
 }
 
 test "the refusal names the largest such file, even if its request is canceled" with scenarios {
@@ -380,7 +371,7 @@ test "the refusal names the largest such file, even if its request is canceled" 
     0:01 request ann huge.nc
     0:02 cancel ann huge.nc
     """
-  expect_refusal("--express 1 --reserve 20G history.txt", history, "huge.nc")
+  expect_refusal("--express 1 --reserve 20G history.txt", history, ["huge.nc"])
 }
 
 test "a file may just fit beside the reserve, or be larger if no ordinary request wants it"
