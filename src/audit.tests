@@ -9,7 +9,7 @@ import ./old_queue
 import ./run { Decision, Outcome, Run }
 import ./scenes { Read, Scene }
 import ./timing { Timing }
-import ./workloads { pick, random_history }
+import ./workloads { pick, random_history, random_policy }
 
 // The old queue has no policy.
 fn audit(history: History, run: Run, policy: Policy?, limit: ExpressLimit = 0) {
@@ -75,19 +75,13 @@ fn audit_new_queue(sample: History, policy: Policy, limit: ExpressLimit = 0) {
 test "the new queue keeps every rule" {
   var rng = random.new(each(0..1000))
   sample = random_history(edit rng)
-  audit_new_queue(sample, Policy {
-    overdue_after: pick(edit rng, [0, 300, 1800, 14_400]),
-    turn: pick(edit rng, [0, 120, 1800]),
-  })
+  audit_new_queue(sample, random_policy(edit rng))
 }
 
 test "the new queue keeps every rule with an express lane" {
   var rng = random.new(each(0..1000))
   sample = random_history(edit rng)
-  policy = Policy {
-    overdue_after: pick(edit rng, [0, 300, 1800, 14_400]),
-    turn: pick(edit rng, [0, 120, 1800]),
-  }
+  policy = random_policy(edit rng)
 
   audit_new_queue(sample, policy, pick(edit rng, [1, 2, 4, 8, 16, 1_000_000]))
 }
@@ -111,8 +105,7 @@ test "the new queue keeps every rule with a reserve" {
   // No file is larger than 100G, so it takes more than `spare` to make one too big for the reserve.
   spare = disk - 100_000_000_000
   policy = Policy {
-    overdue_after: pick(edit rng, [0, 300, 1800, 14_400]),
-    turn: pick(edit rng, [0, 120, 1800]),
+    ..random_policy(edit rng),
     reserve: pick(edit rng, [spare / 10, spare / 2, spare, spare + 1, disk / 2, disk, 2 * disk]),
   }
 
@@ -124,8 +117,7 @@ test "the new queue keeps every rule with a drive for every tape, or nearly" {
   var sample = random_history(edit rng)
   sample.site.drive_count = 5 + rng.below(4)
   policy = Policy {
-    overdue_after: pick(edit rng, [0, 300, 1800, 14_400]),
-    turn: pick(edit rng, [0, 120, 1800]),
+    ..random_policy(edit rng),
     reserve: pick(edit rng, [0, sample.site.disk_size / 10]),
   }
 

@@ -1,9 +1,9 @@
 import random
 import ./express { ExpressLane }
-import ./new_queue { Policy }
+import ./new_queue
 import ./old_queue
 import ./run { Run }
-import ./workloads { bursty_history, pick }
+import ./workloads { bursty_history, random_policy }
 
 fn tape_changes(run: Run) -> Int {
   run.decisions.count(decision => decision.action is not :read(_))
@@ -14,11 +14,7 @@ test "runs that aren't found to differ have the same waits and tape changes" {
   for seed in 0..2000 {
     var rng = random.new(seed)
     sample = bursty_history(edit rng)
-    policy = Policy {
-      overdue_after: pick(edit rng, [0, 300, 14_400]),
-      turn: pick(edit rng, [0, 120, 1800]),
-    }
-
+    policy = random_policy(edit rng)
     (old_run, new_run) =
       (old_queue.replay(sample), new_queue.replay(sample, policy, ExpressLane.closed()))
     if find(old_run.decisions, new_run.decisions) is not none { continue }

@@ -4,10 +4,10 @@ import server/scenarios { CommandResult }
 import ./choices { is_express }
 import ./express { ExpressLane }
 import ./history { Event }
-import ./new_queue { Policy }
+import ./new_queue
 import ./old_queue
 import ./tool { run_tool }
-import ./workloads { bursty_history, pick, random_history }
+import ./workloads { bursty_history, pick, random_history, random_policy }
 
 fn clock(seconds: Int) -> Text {
   "{seconds / 3600}:{(seconds % 3600 / 60).zero_pad(2)}:{(seconds % 60).zero_pad(2)}"
@@ -126,11 +126,7 @@ fn researcher_lines(sample: History, old_run: Run, new_run: Run) -> List<Text> {
 test "the report has the figures of the history that was written" with scenarios {
   var rng = random.new(each(0..200))
   sample = if each(false, true) { bursty_history(edit rng) } else { random_history(edit rng) }
-  policy = Policy {
-    overdue_after: pick(edit rng, [0, 300, 14_400]),
-    turn: pick(edit rng, [0, 120]),
-  }
-
+  policy = random_policy(edit rng)
   limit = each(0, pick(edit rng, [1, 3, 8, 1_000_000]))
   old_run = old_queue.replay(sample)
   new_run = new_queue.replay(sample, policy, ExpressLane(sample, limit))

@@ -1,10 +1,20 @@
-// Random histories. They have few tapes, files and researchers, so that requests often collide.
+// Random histories and policies. A history has few tapes, files and researchers, so that requests
+// often collide.
 import random
 import ./history { Event, File, FileId, History, ResearcherId, Site, TapeId, Verb }
+import ./new_queue { Policy }
 
 const gigabyte = 1_000_000_000
 
 pub fn pick(edit rng: random.Rng, choices: [Int]) -> Int { choices[rng.below(choices.size)] }
+
+// It has no reserve, since which ones are accepted depends on the history.
+pub fn random_policy(edit rng: random.Rng) -> Policy {
+  Policy {
+    overdue_after: pick(edit rng, [0, 300, 1800, 14_400]),
+    turn: pick(edit rng, [0, 120, 1800]),
+  }
+}
 
 // The seed also decides whether the library is quiet or swamped, and its disk roomy or tight.
 pub fn random_history(edit rng: random.Rng) -> History {
