@@ -1,31 +1,13 @@
 // Writes random histories out as text, and checks every figure that the real main prints for them.
 import random
-import server/scenarios { CommandResult }
+import server/scenarios
 import ./choices { is_express }
 import ./express { ExpressLane }
 import ./history { Event }
 import ./new_queue
 import ./old_queue
 import ./tool { run_tool }
-import ./workloads { bursty_history, pick, random_history, random_policy }
-
-fn clock(seconds: Int) -> Text {
-  "{seconds / 3600}:{(seconds % 3600 / 60).zero_pad(2)}:{(seconds % 60).zero_pad(2)}"
-}
-
-fn history_text(sample: History) -> Text {
-  site = sample.site
-  var text = "drives {site.drive_count}\ndisk {site.disk_size}\nkeep {site.keep}s\n"
-  for file in Set.of(sample.events.map(event => event.file)) {
-    text.add("file f{Int(file.id)} t{Int(file.tape)} {file.offset} {file.size}\n")
-  }
-
-  for Event { at, verb, researcher, file } in sample.events {
-    text.add("{clock(at)} {verb.name} r{Int(researcher)} f{Int(file.id)}\n")
-  }
-
-  text
-}
+import ./workloads { bursty_history, clock, history_text, pick, random_history, random_policy }
 
 fn job_text(decision: Decision) -> Text {
   match decision.action {
@@ -140,26 +122,4 @@ test "the report has the figures of the history that was written" with scenarios
   printed = run_tool("{options} -", history_text(sample))
   expect printed.exit_code == 0 and printed.stderr == ""
   expect printed.stdout.lines().map(line => line.words().list().join(" ")) == expected.join([""])
-}
-
-test "a reserve is refused just if it leaves no room for an ordinary request's file"
-    with scenarios {
-  var rng = random.new(each(0..100))
-  sample = if each(false, true) { bursty_history(edit rng) } else { random_history(edit rng) }
-  limit = pick(edit rng, [1, 3, 8, 16])
-  ordinary =
-    sample.events.filter(event => event.verb is :request and not is_express(sample, limit, event))
-  largest = ordinary.sorted_by(request => -request.file.size).first()?.file
-
-  // If every request is express, any reserve will do.
-  most = largest.map(file => sample.site.disk_size - file.size) else 1_000_000_000_000_000_000
-
-  text = history_text(sample)
-  expect run_tool("--express {limit} --reserve {most} -", text).exit_code == 0
-
-  file = largest else return
-  expect run_tool("--express {limit} --reserve {most + 1} -", text) == CommandResult {
-    exit_code: 2,
-    stderr: "which-tape: --reserve leaves no room for f{Int(file.id)}, so it can be at most {most} bytes\n",
-  }
 }

@@ -79,3 +79,23 @@ pub fn bursty_history(edit rng: random.Rng) -> History {
 
   History { site, events }
 }
+
+// The tests write times for themselves, so that they don't rely on the code that they check.
+pub fn clock(seconds: Int) -> Text {
+  "{seconds / 3600}:{(seconds % 3600 / 60).zero_pad(2)}:{(seconds % 60).zero_pad(2)}"
+}
+
+// Writes a history out for the program to read. Its names are f0, t0, r0 and so on.
+pub fn history_text(sample: History) -> Text {
+  site = sample.site
+  var text = "drives {site.drive_count}\ndisk {site.disk_size}\nkeep {site.keep}s\n"
+  for file in Set.of(sample.events.map(event => event.file)) {
+    text.add("file f{Int(file.id)} t{Int(file.tape)} {file.offset} {file.size}\n")
+  }
+
+  for Event { at, verb, researcher, file } in sample.events {
+    text.add("{clock(at)} {verb.name} r{Int(researcher)} f{Int(file.id)}\n")
+  }
+
+  text
+}
