@@ -1,25 +1,25 @@
 #!/bin/sh
 # Runs the built program with --express and --reserve on long histories.
 set -e
+. "$(dirname "$0")/catalog.sh"
 
 # compare PULLS LIMIT [DISK RESERVE]
 # Each pull is 400 files from four tapes, and 100 single requests follow it.
 compare() {
-  awk -v pulls="$1" -v disk="${3:-5T}" '
+  print_catalog "${3:-5T}" > history
+  awk -v pulls="$1" '
   function draw(n) { seed = seed * 16807 % 2147483647; return seed % n }
   function ask(at, who, file) {
     printf "%d:%02d:%02d request %s f%d\n", at / 3600, at / 60 % 60, at % 60, who, file
   }
   BEGIN {
-    print "drives 4\ndisk " disk "\nkeep 1h"
-    for (f = 0; f < 50000; f++) printf "file f%d T%d %dG %dG\n", f, f % 500, f / 500 * 90, 1 + f % 37
     seed = 1
     for (p = 0; p < pulls; p++) {
       tape = draw(497)
       for (i = 0; i < 400; i++) ask(p * 28000, "bulk", tape + i % 4 + 500 * int(i / 4))
       for (i = 0; i < 100; i++) ask(p * 28000 + i * 280, "r" i % 40, draw(50000))
     }
-  }' > history
+  }' >> history
   "$PROGRAM" --express "$2" --reserve "${4:-0}" history > report
   head -n 13 report
 

@@ -1,12 +1,12 @@
 #!/bin/sh
 # Runs the built program on long histories, and on one whose requests all arrive at once.
 set -e
+. "$(dirname "$0")/catalog.sh"
 
 # compare REQUESTS SECONDS_APART [DISK]
 compare() {
-  awk -v count="$1" -v gap="$2" -v disk="${3:-5T}" 'BEGIN {
-    print "drives 4\ndisk " disk "\nkeep 1h"
-    for (f = 0; f < 50000; f++) printf "file f%d T%d %dG %dG\n", f, f % 500, f / 500 * 90, 1 + f % 37
+  print_catalog "${3:-5T}" > history
+  awk -v count="$1" -v gap="$2" 'BEGIN {
     seed = 1
     for (i = 0; i < count; i++) {
       seed = seed * 16807 % 2147483647
@@ -15,7 +15,7 @@ compare() {
       request = "r" i % 40 " f" seed % 50000
       print at, "request", request
     }
-  }' > history
+  }' >> history
   "$PROGRAM" history > report
   head -n 10 report
 
