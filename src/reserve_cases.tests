@@ -411,3 +411,18 @@ test "a file may just fit beside the reserve, or be larger if no ordinary reques
     """
   expect_report("--express 1 --reserve 5G history.txt", history, report)
 }
+
+test "the refusal gives the largest reserve, unless the history has a mistake" with scenarios {
+  history = """
+    drives 1
+    disk 100G
+    keep 1h
+    file a.nc T1 0 70G
+    file b.nc T1 70G 65G
+    0:00 request ann a.nc
+    0:00 request ann b.nc
+    """
+  arguments = "--express 1 --reserve 40G history.txt"
+  expect_refusal(arguments, history, ["30000000000"])
+  expect_refusal(arguments, history + "\nfile c.nc T1 134G 1G", ["overlaps"], exit_code: 1)
+}
