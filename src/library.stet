@@ -249,6 +249,8 @@ fn Library.finish(take self) -> Run {
   proved require @disk.files.is_empty()
   claim result.accounts_for(@received)
 
+  // `replay` takes any `dispatch`, and its claim needs this check to hold for one that gives up.
+  // The new queue is proved never to fail it, but a test's own `dispatch` isn't.
   if not @requests.queue.is_empty() { panic("the drives stopped with requests still queued") }
   @run.in_ticket_order()
 }

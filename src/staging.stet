@@ -38,7 +38,6 @@ pub fn StagingDisk.room(self) -> ByteCount { @size - @used }
 
 // Sets room aside for a read that's starting.
 pub fn StagingDisk.admit(edit self, file: File, ready_at: Seconds) {
-  require not @files.has(file.id)
   proved require not @files.has(file.id) and file.size <= @room()
   claim @used == old @used + file.size
   claim @files.get(file.id) == StagedFile { size: file.size, ready_at }
