@@ -16,8 +16,8 @@ pub spec fn Situation.yields_to_express(self, decision: Decision) -> Bool {
   }
 }
 
-// While an express request has room and needs a mount, an interruptible tape is only read
-// for an express request that's ahead of it.
+// While an express request has room and needs a mount, an interruptible tape is only read for an
+// express request that's ahead of it.
 pub spec fn Situation.keeps_express_order(self, decision: Decision) -> Bool {
   :read(file) = decision.action else return true
   drive = @drives.get(decision.drive) else return false
@@ -62,8 +62,8 @@ pub spec fn Situation.has_no_drive_for_express(self) -> Bool {
   }
 }
 
-// If the drive is idle and interruptible, it has no express file left to read for a
-// request ahead of this position.
+// If the drive is idle and interruptible, it has no express file left to read for a request ahead
+// of this position.
 pub spec fn Situation.is_done_with_express(self, drive: Drive, position: Int) -> Bool {
   drive.idle_at > @now or not @is_interruptible(drive) or not @has_express_ahead(drive, position)
 }
@@ -86,6 +86,7 @@ pub spec fn Situation.needs_express_mount(self) -> Bool {
   any request in @queue { @awaits_express_mount(request) }
 }
 
+// An express request wants a file on the tape, and that file has room.
 pub spec fn Situation.has_express_file(self, tape: TapeId) -> Bool {
   any request in @queue { request.file.tape == tape and @is_favored(request) }
 }
