@@ -1,20 +1,20 @@
 # Which Tape to Mount
 
-Runs a history of requests for climate files through two recall queues for a tape library, and shows
-the first decision on which they differ, their tape changes and each researcher's waiting time.
+A climate institute keeps its model output on tapes, which take minutes to load and wind. When a
+researcher asks for a file, a *recall queue* decides which tape to mount in which drive, and when to
+read the file onto a staging disk that has limited room.
+
+This program shows what would change if the institute replaced its recall queue. It runs a history of
+requests through two queues, in the same library and with the same timing, and compares their tape
+changes and each researcher's waiting time.
 
 - **The old queue** is part of the C model in tapelib/. It takes requests as they came.
-- **The new queue** (src/new_queue.stet) keeps that model's timing. It mounts the tape with the largest
-  batch of requests that fit on the disk, taken in the order they were asked for, and reads it in one
-  sweep. Overdue requests get the next available mount, and disk space is held for the oldest. A drive
-  that's waiting for room gives up its tape for a batch that fits, unless an overdue request needs it.
-  With `--express`, it favors people who only want a few files, and `--reserve` keeps room for them.
-
-The drives are all alike, so it's no difference which of them does a job. Two mounts do differ if they
-unload different tapes, and the report shows that, as in `0:10:00 drive 1 mounts T3 in place of T1`.
+- **The new queue** mounts the tape that can serve the most requests with the room that the disk has,
+  and reads that batch in one sweep. A request that has waited too long goes ahead of any batch.
 
 ## Running it
-`stet build` writes tmp/main, and needs a C compiler. Keep the folder main.foreign beside the program.
+Run `stet build`, which needs a C compiler. It writes the program to tmp/main, and the folder
+main.foreign has to stay beside that. Then give the program a history's file, or `-` for standard input:
 
     $ tmp/main examples/morning.txt
     The queues first differ at decision 3:
@@ -35,38 +35,71 @@ unload different tapes, and the report shows that, as in `0:10:00 drive 1 mounts
     chen               3        0        0   0:22:14   0:14:47  0:31:01  0:22:15
     dalia              1        0        0   0:20:18   0:25:14  0:20:18  0:25:14
 
-Dalia's single file paid for the others' batches. To favor long waits, at the cost of tape changes:
+Here the new queue halves the tape changes, and everyone waits less but Dalia, whose single file
+has to wait for the others' batches.
+
+- A **decision** is the start of a mount or a read. The report names the drive that each queue used, but
+  the drives are all alike, so that alone isn't a difference. A mount that unloads a tape is shown as
+  `0:10:00 drive 1 mounts T3 in place of T1`.
+- Every mount counts as a **tape change**, even in an empty drive.
+- A **wait** runs from a request until its file is on the disk, or until the request is canceled. A
+  canceled request counts in the mean and the longest wait, so that a queue doesn't look better for making
+  people give up. Means are rounded to the second, and `-` means that there were no requests.
+
+The exit code is 1 for a mistake in the history, and 3 if the report couldn't be written. It's 2 for a
+bad option, a reserve that's too large or a file that can't be read.
+
+## Writing a history
+A history describes the library, lists its files, and then says who asked for what, and when.
+
+    drives 2
+    disk 400G                  # the staging disk; G is 10^9 bytes, and GiB works too
+    keep 15m                   # how long a file stays there after it's read
+    file tas.nc T01 80G 40G    # name, tape, offset on the tape, size
+    0:00 request amara tas.nc
+    0:02:30 cancel amara tas.nc
+
+Times are H:MM or H:MM:SS from the start. They have to be in order, and the hours go on past 24. The
+three settings come before any request, and a file is listed before anyone asks for it. Names are
+compared byte for byte, so `Ann` and `ann` are two researchers, and neither can cancel for the other.
+
+## Options
+The options only change the new queue. NOTES.md has the finer rules of both queues.
+
+### Balancing batches and long waits
+A request is **overdue** once it has waited for `--overdue`, which is 4h by default. Overdue requests get
+the next available mount, oldest first, and disk room is held for the oldest.
+
+Each newly loaded tape gets a **turn**, so that a backlog doesn't cost a tape change for every file.
+During the turn, its drive may go on reading whatever is wanted from it. After that, it may have to make
+way for an overdue or express request. `--turn` sets the turn's length, which is 30m by default.
+
+Shorter times favor those who have waited long, at the cost of more tape changes:
 
     tmp/main --overdue 5m --turn 5m examples/morning.txt
 
-`--overdue` (4h by default) is how long a request waits before it's overdue. `--turn` (30m) is how long
-a newly loaded tape may go on starting reads for later requests while an overdue or express request needs its
-drive. `-` reads standard input. The exit code is 1 for a mistake in the history, 2 for a bad option, a reserve
-that's too large or an unreadable file, and 3 if the report couldn't be written.
+### An express lane
+The express lane favors people who only want a few files over those who are making a large *pull*. With
+`--express N`, a request is **express** if its researcher made at most N requests in the hour that ends
+with it. N is a whole number from 0 to 1000000, and the default of 0 means that no request is express.
 
-## An express lane
-With `--express N`, a request is express if its researcher made at most N requests in the hour that ends
-with it. N is a whole number from 0 to 1000000, and the default of 0 means no express lane. The new queue
-reads express files first, and mounts their tapes before any batch, oldest first. For that it may unload
-a tape that still has files to read, once its turn is over, even if later express requests want them. The old
-queue doesn't change.
-
-Three more rows in the report show what that gains, and what it costs the others:
+The new queue reads express files first, and mounts their tapes before any batch, oldest first. To do
+that, it may unload a tape whose turn is over, even if that still has files to read. Three more rows in
+the report show what this gains, and what it costs the others:
 
     $ tmp/main --express 1 examples/pull.txt
     ...
-    Longest wait       0:18:04  0:18:02
     Express requests         2        2
     Express mean wait  0:16:26  0:03:48
     Other mean wait    0:08:10  0:14:42
 
 Overdue requests still come first, so the express lane helps less once a pull is overdue.
 
-## Keeping room for express files
-The express lane is no help once a pull has filled the disk. With `--reserve SIZE`, the new queue only
-starts to read an ordinary file if at least SIZE of the disk would still be free. A file that an express
-request is waiting for may use that room. SIZE is written as in a history, such as `500G`. It's 0 by
-default, and anything more needs `--express`. The old queue ignores it.
+### Keeping room for express files
+The express lane is no help once a pull has filled the disk, so `--reserve SIZE` keeps some room for it.
+An **express file** is one that an express request is waiting for, and it may use the reserve. Any other
+file is **ordinary**, and its read only starts if at least SIZE of the disk would still be free. SIZE is
+written as in a history, such as `500G`. It's 0 by default, and anything more needs `--express`.
 
     $ tmp/main --express 1 --reserve 20G examples/full_disk.txt
     ...
@@ -78,29 +111,16 @@ default, and anything more needs `--express`. The old queue ignores it.
 overdue,** because they then get the mounts and keep their drives while they wait for room. So try it with
 a longer `--overdue`.
 
-**Held room can shut express files out of the reserve.** Once the oldest request is overdue, all the room that
-it needs is held for it. For an ordinary file that's its size and the reserve, so an express file may wait
-even though the whole reserve is free. Otherwise a trickle of them could keep a large file out for ever.
+**Held room can shut express files out of the reserve.** Once the oldest request is overdue, all the room
+that it needs is held for it. For an ordinary file that's its size and the reserve, so an express file may
+wait even though the whole reserve is free. Otherwise a trickle of them could keep a large file out for ever.
 
-A file that's larger than the disk less the reserve could never leave SIZE free. So if any request that isn't
-express wants one, the run is refused with exit code 2. The message names the largest such file, and the largest
-reserve that would be accepted:
+**A reserve can be too large.** A file that's larger than the disk less the reserve could never leave SIZE
+free. If any request that isn't express wants such a file, the run is refused. The message names the largest
+of those files, and the largest reserve that would be accepted:
 
     $ tmp/main --express 1 --reserve 70G examples/full_disk.txt
     which-tape: --reserve leaves no room for a1, so it can be at most 60000000000 bytes
-
-## A history
-
-    drives 2
-    disk 400G                  # the staging disk; G is 10^9 bytes, and GiB works too
-    keep 15m                   # how long a file stays there after it's read
-    file tas.nc T01 80G 40G    # name, tape, offset on the tape, size
-    0:00 request amara tas.nc
-    0:02:30 cancel amara tas.nc
-
-Times are H:MM or H:MM:SS from the start, in order, and the hours go on past 24. The three settings come
-before any request, and a file before its own. Names are compared byte for byte, so `Ann` and `ann` are
-two researchers, and a cancel by one does nothing for the other. NOTES.md has the finer rules.
 
 ## What's proved
 These rules hold all through the new queue's run, for any history and options that the program accepts,
@@ -109,7 +129,7 @@ and whatever times the C code returns.
 **The proofs put no limit on a wait, and don't show that a run finishes.** They allow a run that goes on
 forever, or that stops at a check made at run time, such as that a sum doesn't overflow.
 
-Requests:
+### Requests
 - The run never ends with someone still waiting. Each request ends just once: it's served, no sooner
   than its file has been read, or it's canceled by its own researcher's cancel of that file.
 - A cancel leaves everyone else's requests in the same order, and leaves reads under way and files on
@@ -117,60 +137,77 @@ Requests:
 - A request is express just when its researcher made at most N requests in its hour. That's those less
   than 3600 seconds earlier, and all in its own second.
 
-The disk:
+### The disk
 - A read starts only when its file has room on disk. The file holds that room until `keep` after the end
   of its read, and no longer.
-- Reading an ordinary file, which is one that no express request is waiting for, leaves the reserve free.
+- Reading an ordinary file leaves the reserve free.
+- Once the oldest queued request is overdue, no read of another file leaves less free than that request
+  needs to start. That's its file's size, and the reserve too if it's an ordinary file.
 - The check on `--reserve` passes just when every request that isn't express has a file that could leave it
   free. When it fails, it finds the largest reserve that would pass.
-- Once the oldest queued request is overdue, no read of another file leaves less free than that request needs
-  to start. That's its file's size, and the reserve too if it's an ordinary file.
 
-Drives and tapes, where a file only "has room" if the disk's rules would let its read start:
+From here on, a file only "has room" if those rules would let its read start.
+
+### Mounts and reads
 - A tape is never in two drives, even while it's being loaded or unloaded. A read starts only in an idle
   drive that has its tape.
+- A turn begins when the tape's mount ends, and nothing else renews it.
 - While an overdue request needs a mount, any mount is for a request at least as old. So is any read
-  that starts after its tape's turn. A turn begins when the tape's mount ends, and nothing else renews it.
-- While an express file has room and its tape is shelved, no drive starts a mount, or a read after its
-  tape's turn, unless an express or overdue request needs the tape that it mounts or reads.
-- While an express request has room and needs a mount, a tape past its turn that no overdue request needs
-  is only read for express requests that are ahead of it.
-- A tape that an overdue request needs is only unloaded for an overdue request that's ahead of it.
-- Any other needed tape may be unloaded for an overdue request too. Apart from that, it stays in while an
-  idle drive is empty or has a tape that nobody needs. If there's no such drive, it only gives way:
-  - To a tape with a wanted file that has room, if none of its own wanted files has room.
-  - To an express request whose file has room, if its own turn is over, no earlier express request has a
-    file with room on it, and no idle drive could give up its tape for lack of room.
+  that starts after its tape's turn.
+- While an express request has room and needs a mount, only tapes that an express or overdue request needs
+  are mounted. A tape whose turn is over is then only read for earlier express requests, unless an overdue
+  request needs it.
+
+### Unloading a tape
+A tape that someone is waiting for is only unloaded for one of three reasons.
+
+1. **An overdue request** needs the drive, and is ahead of everyone who is waiting for the tape. This is the
+   only way that another overdue request can lose its tape.
+2. **The tape is waiting for room.** None of its wanted files has room, and one on the new tape does.
+3. **An express request** needs the drive, and its file has room. The tape's turn has to be over, and it
+   can't have a file with room for an earlier express request.
+
+The second and third never happen while an idle drive is empty, or has a tape that nobody needs. Nor does the
+third while an idle drive could give up its tape for lack of room.
+
+### Idle drives
 - While anyone is waiting, the disk is never left empty with every drive idle.
 - A drive is never left idle when the rules in NOTES.md give it work, even in the second that a request
-  becomes overdue. So unless an overdue request needs a mount, no drive sits idle while a file on a shelved
-  tape is wanted and has room, except a drive whose own tape an overdue request needs.
+  becomes overdue.
+- No drive sits idle while a wanted file has room and its tape needs a mount. The two exceptions are while an
+  overdue request needs a mount, and a drive whose own tape an overdue request needs.
 
-The comparison is proved too: it finds a difference just when one queue made a decision that the other
-didn't make in any drive, and it's the earliest of those. The decision's number in the report is only tested.
+### The comparison
+It finds a difference just when one queue made a decision that the other didn't make in any drive, and it
+finds the earliest of those.
 
 ## What's only tested
 - That runs finish, how long they take, and that a request is served in the very second that its file is ready.
-- Which batch, which drive and which file the new queue chooses, of those that the rules allow, and the
-  order of overdue requests that were made in the same second. That includes reading express files first,
-  and giving an express mount to the oldest express request.
+- Which batch, which drive and which file the new queue chooses, of those that the rules allow. That includes
+  sizing a batch to the room outside the reserve, reading express files first, giving an express mount to the
+  oldest express request, and the order of overdue requests that were made in the same second.
 - All of the C code, so every rule for the old queue, and that both queues face the same library. The C
   code also checks on every run that no request is left over.
-- The message for a reserve that's refused, including which file it names.
-- That a batch is sized to the room outside the reserve, and that the old queue's figures are the same
-  whatever the reserve is.
+- That the old queue's figures are the same whatever the reserve is.
 - That runs with the same decisions have the same waits and the same count of tape changes.
-- That a history's text and the options are read as they were meant, and the report's figures.
+- That a history's text and the options are read as they were meant.
+- The report's figures, the number of the first differing decision, and the message for a refused reserve.
 
-On random histories:
+Besides fixed cases, the tests run these checks on random histories:
 - An independent audit rebuilds the library whenever anything could have changed, and checks both queues
   against the rules. For the new queue it checks every choice, and every drive that's left idle.
 - The new library must match the C one exactly when given the old queue's choices.
 - The printed report must match figures that are worked out separately.
 
-A million requests take 4 to 30 seconds and 250 to 350 MB, as long as the backlog stays small. Each
-decision scans the backlog, so time grows with its square: 30,000 requests that arrive at once take
-1 to 3 seconds, and 100,000 take nearly a minute. With `--express`, the times are about the same.
-A reserve can double them, and more if the backlog is mostly express and the disk is full: 30,000 express
-requests at once took 17 seconds. Many drives add little: 30,000 requests at once take under 3 seconds
-with 64 drives, and 10,000 take 1 to 3 seconds with 1,000.
+## How long it takes
+Each decision scans the backlog of waiting requests, so time grows with the square of the backlog.
+
+| History                                      | Time                              |
+|----------------------------------------------|-----------------------------------|
+| A million requests, with a small backlog     | 4 to 30 seconds, in 250 to 350 MB |
+| 10,000 requests at once, with 1,000 drives   | 1 to 3 seconds                    |
+| 30,000 requests at once, with 4 to 64 drives | 1 to 3 seconds                    |
+| 100,000 requests at once                     | nearly a minute                   |
+
+The express lane adds little. A reserve can double these times, or worse if the disk is full and the
+backlog is mostly express: 30,000 such requests at once took 17 seconds.
