@@ -42,8 +42,9 @@ pub fn Room.new(state: Library, policy: Policy, lane: ExpressLane) -> Room {
 
 // This is in the innermost loop of each search.
 pub inline fn Room.fits(self, file: File) -> Bool {
+  if file.size <= @ordinary_limit { return true }
   if @held is some(held) and held.file == file { return held.fits }
-  file.size <= @ordinary_limit or (file.size <= @express_limit and @express_files.has(file))
+  file.size <= @express_limit and @express_files.has(file)
 }
 
 fn Room.is_between_limits(self, file: File) -> Bool {
